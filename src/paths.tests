@@ -1,0 +1,26 @@
+fn tidied(path: Str) -> Text { virtual_text(parse(path, _ => false)) }
+
+test "every spelling of a path gives the same names" {
+  expect tidied(each("/a/b", "a/b", "//a/./b/", "/a/c/../b", "c/d/../../a/b")) == "/a/b"
+  expect tidied(each("", "/", ".", "a/..")) == "/"
+}
+
+test "a name may have dots, spaces and any script" {
+  expect tidied("/.../..a/b../ /é") == "/.../..a/b../ /é"
+}
+
+test "a parent step can't leave the top or a boundary" {
+  expect tidied(each("..", "/../a", "a/../../a")) fails :escapes(_)
+  expect parse("a/b/../c", names => names == ["a"]) == ["a", "c"]
+  expect parse("a/b/../../a", names => names == ["a"]) fails :escapes("a/b/../../a")
+  expect parse_downward("a/b/..") fails :escapes(_)
+}
+
+test "a backslash or a NUL is refused" {
+  expect tidied(each("a/..\\b", "..\0/b", "a\\/..")) fails :bad_name(_)
+}
+
+test "names that are written out read back the same" (names: List<Name>) {
+  expect parse_downward(inner_text(names)) == names
+  expect parse_downward(virtual_text(names)) == names
+}
