@@ -1,0 +1,65 @@
+// The layers of one mount, and the rules for which of them shows through. A stack is a list of
+// layers with the highest first, and its paths start at the mount point.
+
+import ./path_map { PathMap }
+import ./paths { Name, inner_text }
+
+pub type Kind = file | folder
+pub type Access = read_only | writable
+pub type LayerId = distinct Int
+
+// A file or a folder in a store, and the layer that it's seen through.
+pub data Item { store: Text, path: Text, kind: Kind, layer: LayerId }
+
+// Shows the part of a store that's under root.
+pub data Layer {
+  id: LayerId,
+  store: Text,
+  root: List<Name>,
+  access: Access,
+  markers: PathMap<Marker> = PathMap.new(),
+}
+
+pub data Marker {}
+
+fn Layer.inner_path(self, path: [Name]) -> Text { inner_text(@root + path) }
+
+pub fn Layer.item(self, path: [Name], kind: Kind) -> Item {
+  Item { store: @store, path: @inner_path(path), kind, layer: @id }
+}
+
+// Whether the layer has a hidden marker on the path, or on a folder that leads to it.
+fn Layer.hides(self, path: [Name]) -> Bool {
+  claim result == any size in 0..=path.size { @markers.entries.has(path[..size]) }
+
+  @markers.deepest(path) is not none
+}
+
+// Whether the layer has a file where the path needs a folder.
+fn Layer.has_file_on_way<E>(self, path: [Name], kind_of: fn(Str, Str) -> Kind? fails E) -> Bool
+    fails E {
+  for size in 0..path.size {
+    kind = kind_of(@store, @inner_path(path[..size])) else return false
+    if kind == :file { return true }
+  }
+
+  false
+}
+
+// Returns the highest copy of a path, unless a layer above that conceals it. A file conceals a
+// lower folder of the same name, with all that's in it, just as a marker does.
+pub fn find<E>(stack: [Layer], path: [Name], kind_of: fn(Str, Str) -> Kind? fails E) -> Item?
+    fails E {
+  for level, layer in stack {
+    if kind_of(layer.store, layer.inner_path(path)) is some(kind) {
+      // This takes several questions for each layer, so it waits until there's something to
+      // conceal.
+      if stack[..level].any(upper => upper.has_file_on_way(path, kind_of)) { return none }
+      return layer.item(path, kind)
+    }
+
+    if layer.hides(path) { return none }
+  }
+
+  none
+}

@@ -1,0 +1,33 @@
+// Stores in memory, for the tests to mount.
+
+import ./stack { Kind }
+
+// Each key is a store and a path inside it.
+pub data Stores { kinds: Map<(Text, Text), Kind> = Map() }
+
+// Takes items such as "base:maps/a.txt". One that ends in a slash is a folder.
+pub fn Stores.new(items: [Str]) -> Stores {
+  var stores = Stores {}
+  for item in items {
+    (store, rest) = item.cut(':')
+    path = rest else panic("an item names its store")
+    kind: Kind = if path.ends_with("/") { :folder } else { :file }
+    expect stores.create(store, path.trim_suffix("/"), kind)
+  }
+
+  stores
+}
+
+// Creates an item and the folders that lead to it. Like a disk, it refuses if something of the
+// other kind is in the way.
+pub fn Stores.create(edit self, store: Str, path: Str, kind: Kind) -> Bool {
+  if path != "" and not @create(store, parent_of(path), :folder) { return false }
+  @kinds.get_or_insert((store, path), kind) == kind
+}
+
+pub fn Stores.kind_of(self, store: Str, path: Str) -> Kind? { @kinds.get((store, path)) }
+
+fn parent_of(path: Str) -> Str {
+  (parent, name) = path.cut_last('/')
+  if name is none { "" } else { parent }
+}
