@@ -1,5 +1,5 @@
 import ./paths { parse_downward }
-import ./stores { Stores }
+import ../tests/stores { Stores }
 
 // The stack is top, middle and bottom, and the middle one has the markers.
 fn shown(items: [Str], markers: [Str], path: Str) -> Text? {

@@ -1,6 +1,6 @@
 // Stores in memory, for the tests to mount.
 
-import ./stack { Kind }
+import ../src/stack { Kind }
 
 // Each key is a store and a path inside it.
 pub data Stores { kinds: Map<(Text, Text), Kind> = Map() }
