@@ -58,11 +58,22 @@ pub fn Table.mount(
   id
 }
 
-// Removes a layer. Returns false if it was already gone.
+// Removes a layer and its hidden markers. Returns false if it was already gone.
 pub fn Table.unmount(edit self, layer: LayerId) -> ignorable Bool {
   (point, level) = @tree.find_layer(layer) else return false
   @tree.remove_layer(point, level)
   true
+}
+
+// Puts a hidden marker in a layer. That conceals a virtual path, and all that's under it, in the
+// layers beneath. The layer's own items, higher layers and deeper mounts still show.
+pub fn Table.hide(edit self, layer: LayerId, path: Str) fails PathError | TableError {
+  if not @tree.set_marker(layer, @tree.parse(path), true) { fail TableError.layer_not_there(path) }
+}
+
+// Removes the layer's marker on exactly this path, if it has one.
+pub fn Table.unhide(edit self, layer: LayerId, path: Str) fails PathError | TableError {
+  if not @tree.set_marker(layer, @tree.parse(path), false) { fail TableError.layer_not_there(path) }
 }
 
 // Returns the stored item to read for a path, or none if there's nothing to read.
