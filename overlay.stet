@@ -79,6 +79,12 @@ pub fn Table.unhide(edit self, layer: LayerId, path: Str) fails PathError | Tabl
 // Returns the stored item to read for a path, or none if there's nothing to read.
 pub fn Table.resolve<E>(self, path: Str, kind_of: fn(Str, Str) -> Kind? fails E) -> Item?
     fails PathError | E {
-  place = @tree.locate(@tree.parse(path))
-  stack.find(place.stack, place.inside, kind_of)
+  @tree.locate(@tree.parse(path)).item(kind_of)
+}
+
+// Says what's at a virtual path. A path that leads to a mount or an alias is always a folder, even
+// if no store has one there for resolve to return.
+pub fn Table.kind_at<E>(self, path: Str, kind_of: fn(Str, Str) -> Kind? fails E) -> Kind?
+    fails PathError | E {
+  @tree.locate(@tree.parse(path)).kind(kind_of)
 }

@@ -2,12 +2,23 @@
 
 import ./path_map { PathMap }
 import ./paths { Name, PathError, parse }
-import ./stack { Layer, LayerId, Marker }
+import ./stack { Item, Kind, Layer, LayerId, Marker, find }
 
-pub type Tree { pub readonly points: PathMap<List<Layer>> = PathMap.new() }
+pub type Tree {
+  pub readonly points: PathMap<List<Layer>> = PathMap.new(),
+  // For each folder that has a point somewhere under it, the names in it that lead to one.
+  branches: Map<List<Name>, Set<Name>> = Map(),
+}
 
 // Where a path leads. If no mount serves it, the stack is empty.
-pub data Place { point: List<Name>, stack: [Layer], inside: List<Name> }
+pub data Place {
+  point: List<Name>,
+  stack: [Layer],
+  inside: List<Name>,
+  // Whether there's a deeper mount under the path. That makes it a folder, whatever is stored
+  // there.
+  is_branch: Bool,
+}
 
 pub fn Tree.new() -> Tree { Tree {} }
 
@@ -17,8 +28,24 @@ pub fn Tree.parse(self, path: Str) -> List<Name> fails PathError {
 }
 
 pub fn Tree.locate(self, path: [Name]) -> Place {
-  size = @points.deepest(path) else return Place { point: [], stack: [], inside: path }
-  Place { point: path[..size], stack: @points.entries[path[..size]], inside: path[size..] }
+  is_branch = @branches.has(path)
+  size = @points.deepest(path) else return Place { point: [], stack: [], inside: path, is_branch }
+  Place {
+    point: path[..size],
+    stack: @points.entries[path[..size]],
+    inside: path[size..],
+    is_branch,
+  }
+}
+
+// Returns the stored item that shows at this place.
+pub fn Place.item<E>(self, kind_of: fn(Str, Str) -> Kind? fails E) -> Item? fails E {
+  item = try find(@stack, @inside, kind_of)
+  if @is_branch and item.kind == :file { none } else { item }
+}
+
+pub fn Place.kind<E>(self, kind_of: fn(Str, Str) -> Kind? fails E) -> Kind? fails E {
+  if @is_branch { :folder } else { @item(kind_of)?.kind }
 }
 
 // Returns a layer's mount point, and its level in the stack there.
@@ -34,13 +61,13 @@ pub fn Tree.add_layer(edit self, at: [Name], level: Size, take layer: Layer) {
   if edit @points.get(at) is some(stack) {
     stack.insert(level, layer)
   } else {
-    @points.put(at, [layer])
+    @add_point(at, [layer])
   }
 }
 
 // Adds or removes a layer's marker on a path. Returns false if the layer doesn't serve that path.
 pub fn Tree.set_marker(edit self, id: LayerId, path: [Name], is_hidden: Bool) -> Bool {
-  Place { point, stack, inside } = @locate(path)
+  Place { point, stack, inside, .. } = @locate(path)
   level = stack.find_where(layer => layer.id == id) else return false
   edit layers = @points.get(point) else panic("a place's mount exists")
   edit markers = layers[level].markers
@@ -52,5 +79,21 @@ pub fn Tree.set_marker(edit self, id: LayerId, path: [Name], is_hidden: Bool) ->
 pub fn Tree.remove_layer(edit self, at: [Name], level: Size) {
   edit stack = @points.get(at) else panic("a layer is removed from a mount that exists")
   _ = stack.remove(level)
-  if stack.is_empty() { @points.remove(at) }
+  if stack.is_empty() { @remove_point(at) }
+}
+
+fn Tree.add_point(edit self, at: [Name], take point: List<Layer>) {
+  @points.put(at, point)
+  for size, name in at { @branches.get_or_insert(at[..size], Set()).add(name) }
+}
+
+fn Tree.remove_point(edit self, at: [Name]) {
+  @points.remove(at)
+  for size, name in reverse at {
+    child = at[..size + 1]
+    if @points.entries.has(child) or @branches.has(child) { return }
+    edit names = @branches.get(at[..size]) else panic("each folder above a point is a branch")
+    names.swap_remove(name)
+    if names.is_empty() { @branches.swap_remove(at[..size]) }
+  }
 }

@@ -48,6 +48,21 @@ test "unmounting uncovers the next layer, and then the outer mount" {
   expect not world.table.unmount(upper) and not world.table.unmount(lower)
 }
 
+test "the way to a mount is made of folders, for as long as a mount needs them" {
+  var world = World(["outer:a", "inner:x"])
+  world.table.mount("/", "outer")
+  first = world.table.mount("/a/b/c", "inner")
+  second = world.table.mount("/a/d", "inner")
+  expect world.kind_at(each("/a", "/a/b", "/a/b/c")) == :folder
+  expect world.kind_at("/a/d/x") == :file and world.kind_at("/a/e") is none
+  expect world.read("/a") is none
+
+  world.table.unmount(first)
+  expect world.kind_at("/a/b") is none and world.kind_at("/a") == :folder
+  world.table.unmount(second)
+  expect world.kind_at("/a") == :file and world.read("/a") == "outer:a"
+}
+
 test "parent steps work inside a mount, and never leave it" {
   var world = World(["disk:secret", "disk:jail/a", "outer:secret"])
   world.table.mount("/", "outer")
