@@ -13,6 +13,7 @@ import ./src/stack { Layer }
 import ./src/tree { Tree }
 
 pub type Access = stack.Access
+pub type Entry = stack.Entry
 pub type Item = stack.Item
 pub type Kind = stack.Kind
 pub type LayerId = stack.LayerId
@@ -87,4 +88,16 @@ pub fn Table.resolve<E>(self, path: Str, kind_of: fn(Str, Str) -> Kind? fails E)
 pub fn Table.kind_at<E>(self, path: Str, kind_of: fn(Str, Str) -> Kind? fails E) -> Kind?
     fails PathError | E {
   @tree.locate(@tree.parse(path)).kind(kind_of)
+}
+
+// Returns what's visible in a virtual folder, sorted by the bytes of its names, or none if the path
+// isn't a folder. entries_of(store, path) lists one folder of one store, in any order, and is only
+// called where kind_of has reported a folder.
+pub fn Table.list<E>(
+  self,
+  folder: Str,
+  kind_of: fn(Str, Str) -> Kind? fails E,
+  entries_of: fn(Str, Str) -> List<Entry> fails E,
+) -> List<Entry>? fails PathError | E {
+  @tree.list(@tree.parse(folder), kind_of, entries_of)
 }

@@ -11,6 +11,9 @@ pub type LayerId = distinct Int
 // A file or a folder in a store, and the layer that it's seen through.
 pub data Item { store: Text, path: Text, kind: Kind, layer: LayerId }
 
+// A name in a folder.
+pub data Entry { name: Text, kind: Kind }
+
 // Shows the part of a store that's under root.
 pub data Layer {
   id: LayerId,
@@ -62,4 +65,33 @@ pub fn find<E>(stack: [Layer], path: [Name], kind_of: fn(Str, Str) -> Kind? fail
   }
 
   none
+}
+
+// Returns the names that find would find in a folder. It asks each layer for one listing, and asks
+// nothing about each name.
+pub fn merge<E>(
+  stack: [Layer],
+  folder: [Name],
+  kind_of: fn(Str, Str) -> Kind? fails E,
+  entries_of: fn(Str, Str) -> List<Entry> fails E,
+) -> Map<Name, Kind> fails E {
+  var merged = Map<Name, Kind>()
+  for level, layer in stack {
+    inner = layer.inner_path(folder)
+    match kind_of(layer.store, inner) {
+      some(:file) => break
+      none => if layer.has_file_on_way(folder, kind_of) { break }
+      some(:folder) => for entry in entries_of(layer.store, inner) {
+        // No path can reach a name such as "..", so it isn't part of the tree.
+        name = Name.of(entry.name) else continue
+        if merged.has(name) { continue }
+        path = folder + [name]
+        if not stack[..level].any(upper => upper.hides(path)) { merged[name] = entry.kind }
+      }
+    }
+
+    if layer.hides(folder) { break }
+  }
+
+  merged
 }

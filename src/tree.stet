@@ -2,7 +2,7 @@
 
 import ./path_map { PathMap }
 import ./paths { Name, PathError, parse }
-import ./stack { Item, Kind, Layer, LayerId, Marker, find }
+import ./stack { Entry, Item, Kind, Layer, LayerId, Marker, find, merge }
 
 pub type Tree {
   pub readonly points: PathMap<List<Layer>> = PathMap.new(),
@@ -46,6 +46,33 @@ pub fn Place.item<E>(self, kind_of: fn(Str, Str) -> Kind? fails E) -> Item? fail
 
 pub fn Place.kind<E>(self, kind_of: fn(Str, Str) -> Kind? fails E) -> Kind? fails E {
   if @is_branch { :folder } else { @item(kind_of)?.kind }
+}
+
+// Returns a folder's entries in order of name, or none if the path isn't a folder.
+pub fn Tree.list<E>(
+  self,
+  folder: [Name],
+  kind_of: fn(Str, Str) -> Kind? fails E,
+  entries_of: fn(Str, Str) -> List<Entry> fails E,
+) -> List<Entry>? fails E {
+  place = @locate(folder)
+  if place.kind(kind_of) != :folder { return none }
+
+  var kinds = merge(place.stack, place.inside, kind_of, entries_of)
+  if @branches.get(folder) is some(names) {
+    // A deeper point wins over what's stored under its name, even if it has nothing to show.
+    for name in names {
+      if @locate(folder + [name]).kind(kind_of) is some(kind) {
+        kinds[name] = kind
+      } else {
+        kinds.swap_remove(name)
+      }
+    }
+  }
+
+  var entries = kinds.map((name, kind) => Entry { name, kind })
+  entries.sort_with((a, b) => a.name < b.name)
+  entries
 }
 
 // Returns a layer's mount point, and its level in the stack there.

@@ -1,6 +1,6 @@
 // Stores in memory, for the tests to mount.
 
-import ../src/stack { Kind }
+import ../src/stack { Entry, Kind }
 
 // Each key is a store and a path inside it.
 pub data Stores { kinds: Map<(Text, Text), Kind> = Map() }
@@ -26,6 +26,14 @@ pub fn Stores.create(edit self, store: Str, path: Str, kind: Kind) -> Bool {
 }
 
 pub fn Stores.kind_of(self, store: Str, path: Str) -> Kind? { @kinds.get((store, path)) }
+
+pub fn Stores.entries_of(self, store: Str, folder: Str) -> List<Entry> {
+  expect @kind_of(store, folder) == :folder
+  @kinds.filter_map(((owner, path), kind) => {
+    if owner != store or path == "" or parent_of(path) != folder { return none }
+    Entry { name: path.cut_last('/').1 else path, kind }
+  })
+}
 
 fn parent_of(path: Str) -> Str {
   (parent, name) = path.cut_last('/')

@@ -1,6 +1,6 @@
 // A table together with its stores, with answers as short texts that tests can compare.
 
-import overlay { Kind, Table }
+import overlay { Entry, Kind, Table }
 import ./stores { Stores }
 
 pub data World { table: Table, stores: Stores }
@@ -14,4 +14,18 @@ pub fn World.read(self, path: Str) -> Text? {
 
 pub fn World.kind_at(self, path: Str) -> Kind? {
   @table.kind_at(path, (store, inner) => @stores.kind_of(store, inner))
+}
+
+pub fn World.entries(self, folder: Str) -> List<Entry>? {
+  @table.list(
+    folder,
+    (store, inner) => @stores.kind_of(store, inner),
+    (store, inner) => @stores.entries_of(store, inner),
+  )
+}
+
+// Returns a listing such as "a b/", where b is a folder.
+pub fn World.list(self, folder: Str) -> Text? {
+  entries = try @entries(folder)
+  entries.map(entry => if entry.kind == :folder { "{entry.name}/" } else { entry.name }).join(" ")
 }
