@@ -20,12 +20,14 @@ pub type LayerId = stack.LayerId
 pub type PathError = paths.PathError
 
 // Why the table refused a change.
-pub type TableError = layer_not_there(Text)
+pub type TableError = layer_not_there(Text) | occupied(Text) | alias_loop(Text)
 
 TableError is Shown {
   fn text(self) -> Text {
     match self {
       :layer_not_there(path) => "that layer isn't in the mount that serves {path}"
+      :occupied(path) => "an alias can't share {path} with a mount or another alias"
+      :alias_loop(path) => "an alias at {path} could lead back to itself"
     }
   }
 }
@@ -45,6 +47,7 @@ pub fn Table.mount(
   beneath: LayerId? = none,
 ) -> ignorable LayerId fails PathError | TableError {
   point = parse_downward(at)
+  if @tree.is_alias(point) { fail TableError.occupied(at) }
   id = LayerId(@layers_made)
   layer = Layer { id, store, root: parse_downward(root), access }
   var level = 0
@@ -63,6 +66,22 @@ pub fn Table.mount(
 pub fn Table.unmount(edit self, layer: LayerId) -> ignorable Bool {
   (point, level) = @tree.find_layer(layer) else return false
   @tree.remove_layer(point, level)
+  true
+}
+
+// Makes a virtual path, and all that's under it, stand for another. The target is looked up afresh
+// each time, so it needn't exist yet, and may be reached through other aliases.
+pub fn Table.alias(edit self, at: Str, target: Str) fails PathError | TableError {
+  point = parse_downward(at)
+  if @tree.points.entries.has(point) { fail TableError.occupied(at) }
+  if not @tree.add_alias(point, parse_downward(target)) { fail TableError.alias_loop(at) }
+}
+
+// Removes an alias. Returns false if there was none at exactly this path.
+pub fn Table.unalias(edit self, at: Str) -> ignorable Bool fails PathError {
+  point = parse_downward(at)
+  if not @tree.is_alias(point) { return false }
+  @tree.remove_point(point)
   true
 }
 

@@ -1,51 +1,80 @@
-// The shape of the virtual tree: what's mounted where, and so which stack serves each path.
+// The shape of the virtual tree: its mounts and aliases, together called points, and so which stack
+// serves each path.
 
 import ./path_map { PathMap }
 import ./paths { Name, PathError, parse }
 import ./stack { Entry, Item, Kind, Layer, LayerId, Marker, find, merge }
 
+// A mount's layers, or the path that an alias stands for.
+pub type Point = mount(List<Layer>) | alias(List<Name>)
+
 pub type Tree {
-  pub readonly points: PathMap<List<Layer>> = PathMap.new(),
+  pub readonly points: PathMap<Point> = PathMap.new(),
   // For each folder that has a point somewhere under it, the names in it that lead to one.
   branches: Map<List<Name>, Set<Name>> = Map(),
 }
 
-// Where a path leads. If no mount serves it, the stack is empty.
+// Where a path leads once its aliases are followed. If no mount serves it, the stack is empty.
 pub data Place {
   point: List<Name>,
   stack: [Layer],
   inside: List<Name>,
-  // Whether there's a deeper mount under the path. That makes it a folder, whatever is stored
-  // there.
-  is_branch: Bool,
+  // The forms that the path took which have deeper points under them. If there are any, it's a
+  // folder, whatever is stored there.
+  branches: List<List<Name>>,
 }
 
 pub fn Tree.new() -> Tree { Tree {} }
 
-// Reads a path whose parent steps each have to stay inside the mount that they start in.
+// Reads a path whose parent steps each have to stay inside the mount or alias that they start in.
 pub fn Tree.parse(self, path: Str) -> List<Name> fails PathError {
-  parse(path, names => @points.deepest(names) == names.size)
+  parse(path, names => @reaches_point(names))
 }
 
-pub fn Tree.locate(self, path: [Name]) -> Place {
-  is_branch = @branches.has(path)
-  size = @points.deepest(path) else return Place { point: [], stack: [], inside: path, is_branch }
-  Place {
-    point: path[..size],
-    stack: @points.entries[path[..size]],
-    inside: path[size..],
-    is_branch,
+// Whether a path is itself a point, either as it's written or after following some aliases.
+fn Tree.reaches_point(self, path: [Name]) -> Bool {
+  // This runs for each parent step, so copying the whole path would make a long one take quadratic
+  // time. The head is just kept longer than any point.
+  var head = List<Name>(), tail = path
+  for _ in 0..=@points.entries.size {
+    more = tail.first_items(@points.depth + 1)
+    head.extend(more)
+    tail = tail[more.size..]
+    size = @points.deepest(head) else return false
+    if size == head.size { return true }
+    :alias(target) = @points.entries[head[..size]] else return false
+    head = target + head[size..]
   }
+
+  aliases_loop()
+}
+
+pub fn Tree.locate(self, start: [Name]) -> Place {
+  var path = copy start, branches = List<List<Name>>()
+  for _ in 0..=@points.entries.size {
+    if @branches.has(path) { branches.push(path) }
+    size = @points.deepest(path) else return Place { point: [], stack: [], inside: path, branches }
+    match @points.entries[path[..size]] {
+      :mount(stack) => return Place { point: path[..size], stack, inside: path[size..], branches }
+      :alias(target) => path = target + path[size..]
+    }
+  }
+
+  aliases_loop()
+}
+
+fn aliases_loop() -> never {
+  panic("no lookup follows an alias twice, since would_loop refuses those")
 }
 
 // Returns the stored item that shows at this place.
 pub fn Place.item<E>(self, kind_of: fn(Str, Str) -> Kind? fails E) -> Item? fails E {
   item = try find(@stack, @inside, kind_of)
-  if @is_branch and item.kind == :file { none } else { item }
+  if not @branches.is_empty() and item.kind == :file { none } else { item }
 }
 
 pub fn Place.kind<E>(self, kind_of: fn(Str, Str) -> Kind? fails E) -> Kind? fails E {
-  if @is_branch { :folder } else { @item(kind_of)?.kind }
+  if @branches.is_empty() { @item(kind_of)?.kind } else { :folder }
 }
 
 // Returns a folder's entries in order of name, or none if the path isn't a folder.
@@ -59,9 +88,9 @@ pub fn Tree.list<E>(
   if place.kind(kind_of) != :folder { return none }
 
   var kinds = merge(place.stack, place.inside, kind_of, entries_of)
-  if @branches.get(folder) is some(names) {
+  for branch in place.branches {
     // A deeper point wins over what's stored under its name, even if it has nothing to show.
-    for name in names {
+    for name in @branches[branch] {
       if @locate(folder + [name]).kind(kind_of) is some(kind) {
         kinds[name] = kind
       } else {
@@ -77,7 +106,8 @@ pub fn Tree.list<E>(
 
 // Returns a layer's mount point, and its level in the stack there.
 pub fn Tree.find_layer(self, id: LayerId) -> (List<Name>, Size)? {
-  for at, stack in @points.entries {
+  for at, point in @points.entries {
+    :mount(stack) = point else continue
     if stack.find_where(layer => layer.id == id) is some(level) { return (at, level) }
   }
 
@@ -85,36 +115,76 @@ pub fn Tree.find_layer(self, id: LayerId) -> (List<Name>, Size)? {
 }
 
 pub fn Tree.add_layer(edit self, at: [Name], level: Size, take layer: Layer) {
-  if edit @points.get(at) is some(stack) {
-    stack.insert(level, layer)
-  } else {
-    @add_point(at, [layer])
-  }
+  if not @points.entries.has(at) { @add_point(at, :mount([])) }
+  @stack_at(at).insert(level, layer)
 }
 
 // Adds or removes a layer's marker on a path. Returns false if the layer doesn't serve that path.
 pub fn Tree.set_marker(edit self, id: LayerId, path: [Name], is_hidden: Bool) -> Bool {
   Place { point, stack, inside, .. } = @locate(path)
   level = stack.find_where(layer => layer.id == id) else return false
-  edit layers = @points.get(point) else panic("a place's mount exists")
-  edit markers = layers[level].markers
+  edit markers = @stack_at(point)[level].markers
   if is_hidden { markers.put(inside, Marker {}) } else { markers.remove(inside) }
   true
 }
 
 // A mount goes away with its last layer.
 pub fn Tree.remove_layer(edit self, at: [Name], level: Size) {
-  edit stack = @points.get(at) else panic("a layer is removed from a mount that exists")
+  edit stack = @stack_at(at)
   _ = stack.remove(level)
   if stack.is_empty() { @remove_point(at) }
 }
 
-fn Tree.add_point(edit self, at: [Name], take point: List<Layer>) {
+fn Tree.stack_at(self, at: [Name]) -> edit List<Layer> {
+  some(:mount(stack)) = edit @points.get(at) else panic("layers are only changed at a mount")
+  stack
+}
+
+// Adds an alias, unless it could lead back to itself.
+pub fn Tree.add_alias(edit self, at: [Name], target: [Name]) -> Bool {
+  if @would_loop(at, target) { return false }
+  @add_point(at, :alias(target))
+  true
+}
+
+pub fn Tree.is_alias(self, at: [Name]) -> Bool { @points.get(at) is some(:alias(_)) }
+
+// Whether a new alias would close a ring in which each one's target overlaps the next one's path.
+// That covers a lookup that never ends, and a folder inside itself, whose items would have endless
+// names. It gives no credit to a mount that breaks the ring, since that may be unmounted.
+fn Tree.would_loop(self, at: [Name], target: [Name]) -> Bool {
+  var waiting: List<List<Name>> = [target], seen = Set<List<Name>>()
+  while waiting.pop() is some(path) {
+    if path.starts_with(at) or at.starts_with(path) { return true }
+    for other in @overlapping(path) {
+      if @points.get(other) is some(:alias(next)) and seen.add(other) { waiting.push(next) }
+    }
+  }
+
+  false
+}
+
+// Returns the folders on the way to a path, the path itself, and the branches and points under it.
+fn Tree.overlapping(self, path: [Name]) -> List<List<Name>> {
+  var found = List.filled_by(path.size, size => copy path[..size])
+  var waiting: List<List<Name>> = [path]
+  while waiting.pop() is some(folder) {
+    if @branches.get(folder) is some(names) {
+      for name in names { waiting.push(folder + [name]) }
+    }
+
+    found.push(folder)
+  }
+
+  found
+}
+
+fn Tree.add_point(edit self, at: [Name], take point: Point) {
   @points.put(at, point)
   for size, name in at { @branches.get_or_insert(at[..size], Set()).add(name) }
 }
 
-fn Tree.remove_point(edit self, at: [Name]) {
+pub fn Tree.remove_point(edit self, at: [Name]) {
   @points.remove(at)
   for size, name in reverse at {
     child = at[..size + 1]
