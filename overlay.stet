@@ -13,11 +13,13 @@ import ./src/stack { Layer }
 import ./src/tree { Tree }
 
 pub type Access = stack.Access
+pub type Destination = stack.Destination
 pub type Entry = stack.Entry
 pub type Item = stack.Item
 pub type Kind = stack.Kind
 pub type LayerId = stack.LayerId
 pub type PathError = paths.PathError
+pub type WriteError = stack.WriteError
 
 // Why the table refused a change.
 pub type TableError = layer_not_there(Text) | occupied(Text) | alias_loop(Text)
@@ -100,6 +102,19 @@ pub fn Table.unhide(edit self, layer: LayerId, path: Str) fails PathError | Tabl
 pub fn Table.resolve<E>(self, path: Str, kind_of: fn(Str, Str) -> Kind? fails E) -> Item?
     fails PathError | E {
   @tree.locate(@tree.parse(path)).item(kind_of)
+}
+
+// Returns where to write a file, or create a folder, so that the path then resolves to it. That's
+// always in the mount's highest writable layer, where the caller creates any missing folders.
+pub fn Table.resolve_write<E>(
+  self,
+  path: Str,
+  kind_of: fn(Str, Str) -> Kind? fails E,
+  kind: Kind = :file,
+) -> Destination fails PathError | WriteError | E {
+  place = @tree.locate(@tree.parse(path))
+  if kind == :file and not place.branches.is_empty() { fail WriteError.folder_in_way }
+  stack.destination(place.stack, place.inside, kind, kind_of)
 }
 
 // Says what's at a virtual path. A path that leads to a mount or an alias is always a folder, even

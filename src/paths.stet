@@ -47,3 +47,8 @@ pub fn inner_text(names: [Name]) -> Text { names.join("/") }
 
 // Writes a path in the virtual tree, such as "/a/b".
 pub fn virtual_text(names: [Name]) -> Text { "/{inner_text(names)}" }
+
+// Whether one path inside a store is somewhere under another.
+pub fn is_under(path: Str, folder: Str) -> Bool {
+  if folder == "" { path != "" } else { path.starts_with("{folder}/") }
+}

@@ -2,7 +2,7 @@
 // layers with the highest first, and its paths start at the mount point.
 
 import ./path_map { PathMap }
-import ./paths { Name, inner_text }
+import ./paths { Name, inner_text, is_under }
 
 pub type Kind = file | folder
 pub type Access = read_only | writable
@@ -13,6 +13,22 @@ pub data Item { store: Text, path: Text, kind: Kind, layer: LayerId }
 
 // A name in a folder.
 pub data Entry { name: Text, kind: Kind }
+
+// Where to write, and what the path reads as now. If that's in another layer, an edit has to start
+// by copying it.
+pub data Destination { store: Text, path: Text, layer: LayerId, current: Item? }
+
+pub table WriteError | message: Str {
+  not_mounted        | "nothing is mounted there"
+  read_only          | "that mount has no writable layer"
+  shadowed           | "a read-only layer above would conceal what was written"
+  file_in_way        | "there's a file where a folder is needed"
+  folder_in_way      | "there's a folder of that name"
+}
+
+WriteError is Shown {
+  fn text(self) -> Text { @message }
+}
 
 // Shows the part of a store that's under root.
 pub data Layer {
@@ -94,4 +110,60 @@ pub fn merge<E>(
   }
 
   merged
+}
+
+// Returns the path's place in the highest writable layer, as long as what's written there would
+// show, and wouldn't conceal something of the other kind.
+pub fn destination<E>(
+  stack: [Layer],
+  path: [Name],
+  kind: Kind,
+  kind_of: fn(Str, Str) -> Kind? fails E,
+) -> Destination fails WriteError | E {
+  if stack.is_empty() { fail :not_mounted }
+  layer = stack.first_where(layer => layer.access == :writable) else fail :read_only
+
+  current = find(stack, path, kind_of)
+  if current is some(item) and item.kind != kind {
+    fail if kind == :file { :folder_in_way } else { :file_in_way }
+  }
+
+  if shows_file_on_way(stack, path, kind_of) or layer.has_file_on_way(path, kind_of) {
+    fail :file_in_way
+  }
+
+  // Layers can overlap in one store, so the write itself may change what a higher one shows.
+  written = layer.item(path, kind)
+  shown = find(stack, path, (store, inner) => kind_after(written, store, inner, kind_of))
+  if shown != written { fail :shadowed }
+
+  Destination { store: written.store, path: written.path, layer: layer.id, current }
+}
+
+fn shows_file_on_way<E>(
+  stack: [Layer],
+  path: [Name],
+  kind_of: fn(Str, Str) -> Kind? fails E,
+) -> Bool fails E {
+  for size in 0..path.size {
+    item = find(stack, path[..size], kind_of) else return false
+    if item.kind == :file { return true }
+  }
+
+  false
+}
+
+// What kind_of would say once an item and the folders that lead to it had been created.
+fn kind_after<E>(
+  written: Item,
+  store: Str,
+  path: Str,
+  kind_of: fn(Str, Str) -> Kind? fails E,
+) -> Kind? fails E {
+  if store == written.store {
+    if path == written.path { return written.kind }
+    if is_under(written.path, path) { return :folder }
+  }
+
+  kind_of(store, path)
 }

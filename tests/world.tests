@@ -1,6 +1,6 @@
 // A table together with its stores, with answers as short texts that tests can compare.
 
-import overlay { Entry, Kind, Table }
+import overlay { Destination, Entry, Kind, Table }
 import ./stores { Stores }
 
 pub data World { table: Table, stores: Stores }
@@ -28,4 +28,15 @@ pub fn World.entries(self, folder: Str) -> List<Entry>? {
 pub fn World.list(self, folder: Str) -> Text? {
   entries = try @entries(folder)
   entries.map(entry => if entry.kind == :folder { "{entry.name}/" } else { entry.name }).join(" ")
+}
+
+pub fn World.destination(self, path: Str, kind: Kind = :file) -> Destination {
+  @table.resolve_write(path, (store, inner) => @stores.kind_of(store, inner), kind)
+}
+
+// Creates an item where the table says to, and returns where that was.
+pub fn World.write(edit self, path: Str, kind: Kind = :file) -> Text {
+  target = @destination(path, kind)
+  expect @stores.create(target.store, target.path, kind)
+  "{target.store}:{target.path}"
 }

@@ -1,0 +1,61 @@
+import ./world { World }
+
+test "a write goes to the highest writable layer, and says what it replaces" {
+  var world = World(["old:d/a"])
+  world.table.mount("/data", "old", :writable)
+  user = world.table.mount("/data", "user", :writable, root: "ann")
+  world.table.mount("/data", "policy")
+  world.table.alias("/d", "/data/d")
+  expect world.destination("/d/a").layer == user
+  expect world.destination("/d/a").current?.store == "old"
+  expect world.destination("/d/b").current is none
+
+  expect world.write("/d/a") == "user:ann/d/a" and world.read("/data/d/a") == "user:ann/d/a"
+  expect world.destination("/d/a").current?.layer == user
+  expect world.write("/d/e/f", :folder) == "user:ann/d/e/f" and world.list("/d") == "a e/"
+}
+
+test "a read-only mount doesn't pass a write to the one around it" {
+  var world = World([])
+  world.table.mount("/home", "user", :writable)
+  world.table.mount("/home/system", "base")
+  expect world.write("/home/system/a") fails :read_only
+  expect world.write("/other") fails :not_mounted
+  expect world.write("/home/system/../a") fails :escapes(_)
+}
+
+test "a hidden name can be written again, and the old contents stay hidden" {
+  var world = World(["base:a", "base:d/old"])
+  world.table.mount("/", "base")
+  user = world.table.mount("/", "user", :writable)
+  for path in ["/a", "/d"] { world.table.hide(user, path) }
+  expect world.destination("/a").current is none
+  expect world.write("/a/b") == "user:a/b" and world.read("/a/b") == "user:a/b"
+  expect world.write("/d/new") == "user:d/new" and world.list("/d") == "new"
+}
+
+test "a write that couldn't be read back is refused" {
+  var world = World(["policy:locked"])
+  world.table.mount("/", "user", :writable)
+  world.table.hide(world.table.mount("/", "policy"), "/banned")
+  expect world.write(each("/locked", "/banned", "/banned/a")) fails :shadowed
+}
+
+test "a write is refused if it would conceal itself through an overlapping layer" {
+  var world = World(["disk:/"])
+  world.table.mount("/", "disk", :writable)
+  world.table.mount("/", "disk", root: "overrides")
+  expect world.write("/overrides") fails :shadowed
+  expect world.write("/overrides", :folder) == "disk:overrides"
+}
+
+test "a write never turns a file into a folder, or a folder into a file" {
+  var world = World(["base:file", "base:folder/a", "user:covered", "top:covered/a"])
+  world.table.mount("/", "base")
+  world.table.mount("/", "user", :writable)
+  world.table.mount("/", "top")
+  world.table.mount("/way/in", "other")
+  expect world.write(each("/folder", "/way", "/")) fails :folder_in_way
+  expect world.write(each("/file/a", "/file/a/b", "/covered/b")) fails :file_in_way
+  expect world.write("/file", :folder) fails :file_in_way
+}
