@@ -8,7 +8,7 @@
 
 pub module
 
-import ./src/paths { parse_downward }
+import ./src/paths { parse_downward, virtual_text }
 import ./src/stack { Layer }
 import ./src/tree { Tree }
 
@@ -134,4 +134,16 @@ pub fn Table.list<E>(
   entries_of: fn(Str, Str) -> List<Entry> fails E,
 ) -> List<Entry>? fails PathError | E {
   @tree.list(@tree.parse(folder), kind_of, entries_of)
+}
+
+// Returns every virtual path that resolves to a stored item, in sorted order. An item that's
+// missing, hidden or covered has none. A merged folder's names belong to its highest copy.
+pub fn Table.names_of<E>(
+  self,
+  store: Str,
+  path: Str,
+  kind_of: fn(Str, Str) -> Kind? fails E,
+) -> List<Text> fails PathError | E {
+  inner = paths.parse(path, _ => false)
+  @tree.names_of(store, inner, kind_of).map(name => virtual_text(name)).sorted()
 }

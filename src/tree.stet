@@ -2,7 +2,7 @@
 // serves each path.
 
 import ./path_map { PathMap }
-import ./paths { Name, PathError, parse }
+import ./paths { Name, PathError, inner_text, parse }
 import ./stack { Entry, Item, Kind, Layer, LayerId, Marker, find, merge }
 
 // A mount's layers, or the path that an alias stands for.
@@ -102,6 +102,62 @@ pub fn Tree.list<E>(
   var entries = kinds.map((name, kind) => Entry { name, kind })
   entries.sort_with((a, b) => a.name < b.name)
   entries
+}
+
+// Returns every path that resolves to a stored item. It works backward, from the mounts that cover
+// the item and then through aliases, and keeps each guess only if it resolves forward.
+pub fn Tree.names_of<E>(
+  self,
+  store: Str,
+  inner: [Name],
+  kind_of: fn(Str, Str) -> Kind? fails E,
+) -> List<List<Name>> fails E {
+  wanted = inner_text(inner)
+  var names = List<List<Name>>(), guesses = @mounted_names(store, inner), tried = Set<List<Name>>()
+  while guesses.pop() is some(guess) {
+    if not tried.add(guess) { continue }
+
+    // An alias shows no more than its target does, so a wrong guess has no aliases worth trying.
+    if @shows(guess, store, wanted, kind_of) {
+      guesses.append(@aliased_names(guess))
+      names.push(guess)
+    }
+  }
+
+  names
+}
+
+fn Tree.shows<E>(
+  self,
+  path: [Name],
+  store: Str,
+  inner: Str,
+  kind_of: fn(Str, Str) -> Kind? fails E,
+) -> Bool fails E {
+  @locate(path).item(kind_of) is some(item) and item.store == store and item.path == inner
+}
+
+// Where each layer would show a stored item, if nothing were in the way.
+fn Tree.mounted_names(self, store: Str, inner: [Name]) -> List<List<Name>> {
+  var names = List<List<Name>>()
+  for at, point in @points.entries {
+    :mount(stack) = point else continue
+    for layer in stack {
+      if layer.store == store and inner.strip_prefix(layer.root) is some(rest) {
+        names.push(at + rest)
+      }
+    }
+  }
+
+  names
+}
+
+// Where each alias would show a path, if nothing were in the way.
+fn Tree.aliased_names(self, path: [Name]) -> List<List<Name>> {
+  @points.entries.filter_map((at, point) => {
+    :alias(target) = point else return none
+    at + try path.strip_prefix(target)
+  })
 }
 
 // Returns a layer's mount point, and its level in the stack there.

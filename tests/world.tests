@@ -40,3 +40,7 @@ pub fn World.write(edit self, path: Str, kind: Kind = :file) -> Text {
   expect @stores.create(target.store, target.path, kind)
   "{target.store}:{target.path}"
 }
+
+pub fn World.names_of(self, store: Str, path: Str) -> List<Text> {
+  @table.names_of(store, path, (owner, inner) => @stores.kind_of(owner, inner))
+}
