@@ -1,0 +1,87 @@
+// A slow, plain version of the table, which shares no code with it. It works on the text of paths,
+// and paints each mount's layers over one another, from the bottom up.
+//
+// Its paths are written "/a/b", and the top is "".
+
+import overlay { Item, Kind, LayerId }
+import ./stores { Stores }
+
+pub data Sheet {
+  id: LayerId,
+  at: Text,
+  store: Text,
+  root: Text,
+  is_writable: Bool,
+  hidden: Set<Text>,
+}
+
+// The sheets are in order from the bottom to the top.
+pub data Model { sheets: List<Sheet> = [], aliases: Map<Text, Text> = Map() }
+
+pub fn is_within(path: Str, folder: Str) -> Bool { "{path}/".starts_with("{folder}/") }
+
+pub fn Model.points(self) -> List<Text> { @sheets.map(sheet => sheet.at) + @aliases.keys() }
+
+fn Model.winner(self, path: Str) -> Text? {
+  @points().filter(point => is_within(path, point)).max_by(point => point.size)
+}
+
+// The path, and what each alias in turn makes of it.
+pub fn Model.forms(self, path: Str) -> List<Text> {
+  point = @winner(path) else return [path]
+  target = @aliases.get(point) else return [path]
+  var forms = @forms(target + path[point.size..])
+  forms.insert(0, path)
+  forms
+}
+
+pub fn Model.real_path(self, path: Str) -> Text {
+  @forms(path).last() else panic("there's always one")
+}
+
+pub fn Model.sheets_for(self, path: Str) -> List<Sheet> {
+  winner = @winner(@real_path(path))
+  @sheets.filter(sheet => sheet.at == winner)
+}
+
+fn Model.leads_to_point(self, path: Str) -> Bool {
+  @forms(path).any(form => @points().any(point => point != form and is_within(point, form)))
+}
+
+pub fn Model.item(self, stores: Stores, path: Str) -> Item? {
+  var picture = Map<Text, Item>()
+  for sheet in @sheets_for(path) {
+    picture.retain((painted, _) => not sheet.hidden.any(marker => is_within(painted, marker)))
+    for (store, inner), kind in stores.kinds {
+      stored = if inner == "" { "" } else { "/{inner}" }
+      if store != sheet.store or not is_within(stored, sheet.root) { continue }
+      spot = sheet.at + stored[sheet.root.size..]
+      if kind == :file { picture.retain((painted, _) => not is_within(painted, spot)) }
+      picture[spot] = Item { store, path: inner, kind, layer: sheet.id }
+    }
+  }
+
+  item = try picture.get(@real_path(path))
+  if item.kind == :file and @leads_to_point(path) { none } else { item }
+}
+
+pub fn Model.kind(self, stores: Stores, path: Str) -> Kind? {
+  if @leads_to_point(path) { :folder } else { @item(stores, path)?.kind }
+}
+
+pub fn Model.can_step_up_from(self, path: Str) -> Bool {
+  path != "" and not @forms(path).any(form => @points().has(form))
+}
+
+// Whether the aliases form a ring in which each one's target overlaps the next one's path.
+pub fn Model.has_ring(self) -> Bool {
+  var left = copy @aliases
+  for _ in 0..@aliases.size {
+    paths = left.keys()
+    left.retain(
+      (_, target) => paths.any(path => is_within(path, target) or is_within(target, path))
+    )
+  }
+
+  not left.is_empty()
+}

@@ -1,0 +1,205 @@
+// Builds tables by random steps, and compares each answer with the model's.
+
+import overlay { Entry, Kind, LayerId }
+import random
+import ./model { Model, Sheet, is_within }
+import ./world { World }
+
+// With so few names, mounts, aliases and items keep colliding. One is a prefix of the other.
+const names: List<Text> = ["a", "ab"]
+const store_names: List<Text> = ["x", "y", "z"]
+
+fn paths_to_depth(depth: Int) -> List<Text> {
+  var paths: List<Text> = [""]
+  if depth > 0 {
+    for rest in paths_to_depth(depth - 1) {
+      for name in names { paths.push("/{name}{rest}") }
+    }
+  }
+
+  paths
+}
+
+type Trial { rng: random.Rng, world: World, model: Model = Model {} }
+
+fn Trial.new(seed: u64) -> Trial {
+  var trial = Trial { rng: random.new(seed), world: World([]) }
+  for _ in 0..14 {
+    store = trial.pick(store_names)
+    path = "{trial.path(2)}/{trial.pick(names)}"
+    _ = trial.world.stores.create(store, path[1..], trial.kind())
+  }
+
+  for _ in 0..trial.rng.below(30) { trial.step() }
+  trial
+}
+
+fn Trial.pick(edit self, choices: [Text]) -> Text { choices[@rng.below(choices.size)] }
+
+fn Trial.kind(edit self) -> Kind {
+  if @rng.below(3) == 0 { :folder } else { :file }
+}
+
+fn Trial.path(edit self, max_depth: Int) -> Text {
+  var path = ""
+  for _ in 0..@rng.below(max_depth + 1) { path.add("/{@pick(names)}") }
+  path
+}
+
+fn Trial.step(edit self) {
+  match @rng.below(12) {
+    0..=3 => @mount()
+    4..=6 => @alias()
+    7..=9 => @mark()
+    10 => if not @model.sheets.is_empty() {
+      expect @world.table.unmount(@model.sheets.remove(@rng.below(@model.sheets.size)).id)
+    }
+    else => {
+      at = @path(2)
+      expect @world.table.unalias(at) == (@model.aliases.swap_remove(at) is not none)
+    }
+  }
+}
+
+fn Trial.mount(edit self) {
+  // Half of the layers join a mount that's already there, and some of those go beneath another.
+  var at = @path(2), position = @model.sheets.size, beneath: LayerId? = none
+  if position > 0 and @rng.below(2) == 0 {
+    other = @rng.below(position)
+    at = @model.sheets[other].at
+    if @rng.below(2) == 0 {
+      position = other
+      beneath = @model.sheets[other].id
+    }
+  }
+
+  store = @pick(store_names)
+  root = @path(1)
+  is_writable = @rng.below(2) == 0
+  if @model.aliases.has(at) {
+    expect @world.table.mount(at, store) fails :occupied(_)
+    return
+  }
+
+  id = @world.table.mount(
+    at,
+    store,
+    if is_writable { :writable } else { :read_only },
+    root,
+    beneath,
+  )
+  @model.sheets.insert(position, Sheet { id, at, store, root, is_writable, hidden: Set() })
+}
+
+fn Trial.alias(edit self) {
+  at = @path(3)
+  target = @path(3)
+  var next = copy @model
+  next.aliases[at] = target
+  if @model.points().has(at) {
+    expect @world.table.alias(at, target) fails :occupied(_)
+  } else if next.has_ring() {
+    expect @world.table.alias(at, target) fails :alias_loop(_)
+  } else {
+    @world.table.alias(at, target)
+    @model = next
+  }
+}
+
+fn Trial.mark(edit self) {
+  path = @path(3)
+  serving = @model.sheets_for(path).map(sheet => sheet.id)
+  real_path = @model.real_path(path)
+  for edit sheet in @model.sheets {
+    if not serving.has(sheet.id) {
+      expect @world.table.hide(sheet.id, path) fails :layer_not_there(_)
+    } else if @rng.below(2) == 0 {
+      @world.table.hide(sheet.id, path)
+      sheet.hidden.add(real_path)
+    } else {
+      @world.table.unhide(sheet.id, path)
+      sheet.hidden.swap_remove(real_path)
+    }
+  }
+}
+
+test "reads, listings and parent steps agree with the model" (seed: u64) {
+  Trial { world, model, .. } = Trial(seed)
+  for path in paths_to_depth(4) {
+    item = world.table.resolve(path, (store, inner) => world.stores.kind_of(store, inner))
+    kind = model.kind(world.stores, path)
+    expect item == model.item(world.stores, path) and world.kind_at(path) == kind
+
+    if kind == :folder {
+      expect world.entries(path) == names.filter_map(name => Entry {
+        name,
+        kind: try model.kind(world.stores, "{path}/{name}"),
+      })
+    } else {
+      expect world.entries(path) is none
+    }
+
+    if model.can_step_up_from(path) {
+      expect world.read("{path}/..") == world.read(path.cut_last('/').0)
+    } else {
+      expect world.read("{path}/..") fails :escapes(_)
+    }
+  }
+}
+
+test "a reverse lookup gives just the paths that read the item" (seed: u64) {
+  Trial { world, model, .. } = Trial(seed)
+  for (store, inner), _ in world.stores.kinds {
+    found = world.names_of(store, inner)
+    expect found.is_sorted() and Set.of(found).size == found.size
+    expect found.all(name => world.read(name) == "{store}:{inner}")
+  }
+
+  for path in paths_to_depth(5) {
+    item = model.item(world.stores, path) else continue
+    expect world.names_of(item.store, item.path).has(if path == "" { "/" } else { path })
+  }
+}
+
+test "a write is read back, and is only refused for a reason" (seed: u64) {
+  Trial { world, model, .. } = Trial(seed)
+  for path in paths_to_depth(3) {
+    for kind in Kind.all { check_write(world, model, path, kind) }
+  }
+}
+
+fn check_write(world: World, model: Model, path: Str, kind: Kind) {
+  sheets = model.sheets_for(path)
+  sheet = sheets.last_where(sheet => sheet.is_writable) else {
+    expect world.destination(path, kind) fails :not_mounted | :read_only | :folder_in_way
+    return
+  }
+
+  // Make the write in a copy of the stores, and see whether it did what the caller wanted.
+  real_path = model.real_path(path)
+  stored = sheet.root + real_path[sheet.at.size..]
+  inner = stored.trim_prefix("/")
+  var stores = copy world.stores
+  is_stored = stores.create(sheet.store, inner, kind)
+  is_read_back = model.item(stores, path)?.layer == sheet.id
+
+  // The mount is looked at alone, since a deeper one can make a stored file look like a folder.
+  alone = Model { sheets }
+  changes_a_kind = paths_to_depth(real_path.count("/")).any(other => {
+    before = alone.item(world.stores, other) else return false
+    if other == real_path {
+      before.kind != kind
+    } else {
+      is_within(real_path, other) and before.kind == :file
+    }
+  })
+
+  target = world.destination(path, kind) catch _ {
+    expect not is_stored or not is_read_back or changes_a_kind
+    return
+  }
+
+  expect (target.store, target.path, target.layer) == (sheet.store, inner, sheet.id)
+  expect target.current == model.item(world.stores, path)
+  expect is_stored and is_read_back and not changes_a_kind
+}
