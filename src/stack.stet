@@ -47,9 +47,21 @@ pub fn Layer.item(self, path: [Name], kind: Kind) -> Item {
   Item { store: @store, path: @inner_path(path), kind, layer: @id }
 }
 
+spec fn Layer.provides(self, item: Item, path: [Name]) -> Bool {
+  item.layer == @id and item.store == @store and item.path == (@root + path).join("/")
+}
+
+fn Layer.kind_at<E>(self, path: [Name], kind_of: fn(Str, Str) -> Kind? fails E) -> Kind? fails E {
+  kind_of(@store, @inner_path(path))
+}
+
 // Whether the layer has a hidden marker on the path, or on a folder that leads to it.
+spec fn Layer.is_marked(self, path: [Name]) -> Bool {
+  any size in 0..=path.size { @markers.entries.has(path[..size]) }
+}
+
 fn Layer.hides(self, path: [Name]) -> Bool {
-  claim result == any size in 0..=path.size { @markers.entries.has(path[..size]) }
+  claim result == @is_marked(path)
 
   @markers.deepest(path) is not none
 }
@@ -58,7 +70,7 @@ fn Layer.hides(self, path: [Name]) -> Bool {
 fn Layer.has_file_on_way<E>(self, path: [Name], kind_of: fn(Str, Str) -> Kind? fails E) -> Bool
     fails E {
   for size in 0..path.size {
-    kind = kind_of(@store, @inner_path(path[..size])) else return false
+    kind = @kind_at(path[..size], kind_of) else return false
     if kind == :file { return true }
   }
 
@@ -69,10 +81,37 @@ fn Layer.has_file_on_way<E>(self, path: [Name], kind_of: fn(Str, Str) -> Kind? f
 // lower folder of the same name, with all that's in it, just as a marker does.
 pub fn find<E>(stack: [Layer], path: [Name], kind_of: fn(Str, Str) -> Kind? fails E) -> Item?
     fails E {
+  // What's found exists, under the root of one of the layers.
+  claim if succeeds and result is some(item) {
+    (any layer in stack { layer.provides(item, path) })
+      and if kind_of(item.store, item.path) returns kind { kind == item.kind }
+  }
+
+  // Nothing shows from beneath a copy or a marker.
+  claim every level, layer in stack {
+    if succeeds
+        and result is some(item)
+        and (layer.is_marked(path) or layer.kind_at(path, kind_of) returns some(_)) {
+      any upper in 0..=level { stack[upper].provides(item, path) }
+    }
+  }
+
+  // Only a higher layer can conceal a copy, so a marker in its own layer or a lower one never does.
+  claim every level, layer in stack {
+    if succeeds
+        and layer.kind_at(path, kind_of) returns some(kind)
+        and (every upper in stack[..level] {
+          upper.kind_at(path, kind_of) returns none
+            and not upper.is_marked(path)
+            and upper.has_file_on_way(path, kind_of) returns false
+        }) {
+      result is some(item) and layer.provides(item, path) and item.kind == kind
+    }
+  }
+
   for level, layer in stack {
-    if kind_of(layer.store, layer.inner_path(path)) is some(kind) {
-      // This takes several questions for each layer, so it waits until there's something to
-      // conceal.
+    if layer.kind_at(path, kind_of) is some(kind) {
+      // This asks several questions of each layer, so it's left until something is found.
       if stack[..level].any(upper => upper.has_file_on_way(path, kind_of)) { return none }
       return layer.item(path, kind)
     }
@@ -106,6 +145,7 @@ pub fn merge<E>(
       }
     }
 
+    // Each lower name would be dropped anyway, so this only saves listing them.
     if layer.hides(folder) { break }
   }
 
@@ -120,6 +160,16 @@ pub fn destination<E>(
   kind: Kind,
   kind_of: fn(Str, Str) -> Kind? fails E,
 ) -> Destination fails WriteError | E {
+  // A write only goes to a writable layer, and under its root.
+  claim if succeeds {
+    any layer in stack {
+      layer.access == :writable
+        and result.layer == layer.id
+        and result.store == layer.store
+        and result.path == (layer.root + path).join("/")
+    }
+  }
+
   if stack.is_empty() { fail :not_mounted }
   layer = stack.first_where(layer => layer.access == :writable) else fail :read_only
 

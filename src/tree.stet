@@ -50,8 +50,29 @@ fn Tree.reaches_point(self, path: [Name]) -> Bool {
 }
 
 pub fn Tree.locate(self, start: [Name]) -> Place {
+  // Wherever the aliases lead, the mount that serves the path has no deeper point on the way.
+  claim result.stack.is_empty()
+    or (@points.entries.get(result.point) is some(:mount(stack)) and identical(stack, result.stack))
+  claim every size in 1..=result.inside.size {
+    not @points.entries.has(result.point + result.inside[..size])
+  }
+
+  // If the deepest point on a path is a mount, that serves it.
+  claim every size in 0..=start.size {
+    if @points.entries.get(start[..size]) is some(:mount(stack))
+        and (every deeper in size + 1..=start.size { not @points.entries.has(start[..deeper]) }) {
+      identical(stack, result.stack) and result.inside == start[size..]
+    }
+  }
+
   var path = copy start, branches = List<List<Name>>()
-  for _ in 0..=@points.entries.size {
+  for hop in 0..=@points.entries.size {
+    invariant if hop == 0 {
+      path == start
+    } else {
+      @points.deepest(start) is some(size) and @is_alias(start[..size])
+    }
+
     if @branches.has(path) { branches.push(path) }
     size = @points.deepest(path) else return Place { point: [], stack: [], inside: path, branches }
     match @points.entries[path[..size]] {
@@ -112,9 +133,23 @@ pub fn Tree.names_of<E>(
   inner: [Name],
   kind_of: fn(Str, Str) -> Kind? fails E,
 ) -> List<List<Name>> fails E {
+  claim if succeeds {
+    every name in result {
+      if @locate(name).item(kind_of) returns found {
+        found is some(item) and item.store == store and item.path == inner.join("/")
+      }
+    }
+  }
+
   wanted = inner_text(inner)
   var names = List<List<Name>>(), guesses = @mounted_names(store, inner), tried = Set<List<Name>>()
   while guesses.pop() is some(guess) {
+    invariant every name in names {
+      if @locate(name).item(kind_of) returns found {
+        found is some(item) and item.store == store and item.path == wanted
+      }
+    }
+
     if not tried.add(guess) { continue }
 
     // An alias shows no more than its target does, so a wrong guess has no aliases worth trying.
