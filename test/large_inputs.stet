@@ -1,0 +1,78 @@
+// Times the table on large and awkward inputs, and checks each answer's size.
+
+import overlay { Entry, Kind, Table }
+
+// In every store, a name with a dot is a file and anything else is a folder.
+fn kind_of(_store: Str, path: Str) -> Kind? {
+  if path.has('.') { :file } else { :folder }
+}
+
+fn timed(
+  title: Str,
+  expected: Int,
+  work: fn() -> Int fails overlay.PathError | overlay.TableError | overlay.WriteError,
+) {
+  start = Clock.monotonic()
+  count = work()
+  if count != expected { panic("{title}: got {count}, and not {expected}") }
+  Console.print("{(Clock.monotonic() - start).ms()} ms\t{title}")
+}
+
+fn main() {
+  var table = Table()
+  table.mount("/", "base", :writable)
+  timed("10,000 mounts, each with an alias", 10_000, () => {
+    for n in 0..10_000 {
+      table.mount("/mods/{n}", "mod {n}", :writable)
+      table.alias("/links/{n}", "/mods/{n}")
+    }
+
+    table.list("/links", kind_of, (_, _) => [])?.size else 0
+  })
+
+  timed("1,000,000 reads through aliases", 1_000_000, () => {
+    var found = 0
+    for n in 0..1_000_000 {
+      if table.resolve("/links/{n % 10_000}/art/ui/{n}.png", kind_of) is not none { found += 1 }
+    }
+
+    found
+  })
+
+  timed("1,000 reverse lookups", 2_000, () => {
+    var names = 0
+    for n in 0..1_000 {
+      names += table.names_of("mod {n}", "art/a.png", kind_of).size
+    }
+
+    names
+  })
+
+  long = "/links/7/" + "a/".repeat(200_000) + "b/../".repeat(200_000) + "c.png"
+  timed(
+    "a read with 200,000 parent steps",
+    400_005,
+    () => table.resolve(long, kind_of)?.path.size else 0,
+  )
+  timed("a write to that path", 400_005, () => {
+    table.resolve_write(long, (_, path) => if path.size < 20 { :folder } else { none }).path.size
+  })
+
+  var stacked = Table()
+  for n in 0..100 { stacked.hide(stacked.mount("/", "{n}"), "/hidden") }
+  timed("merging 100 layers of 10,000 names", 1_000_000, () => {
+    entries = stacked.list("/", kind_of, (store, _) => List.filled_by(10_000, n => Entry {
+      name: "{store}-{n}.png",
+      kind: :file,
+    }))
+
+    entries?.size else 0
+  })
+
+  var chain = Table()
+  chain.mount("/0", "base")
+  timed("making and reversing a chain of 1,000 aliases", 1_001, () => {
+    for n in 0..1_000 { chain.alias("/{n + 1}", "/{n}") }
+    chain.names_of("base", "a.png", kind_of).size
+  })
+}
