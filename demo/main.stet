@@ -1,0 +1,91 @@
+// A game's assets on a real disk: the base game, a mod above it, and the player's own files on top.
+// Each store is a folder inside a temporary one.
+
+import io
+import overlay { Entry, Kind, Table }
+
+type Folders { top: Path }
+
+fn Folders.path(self, store: Str, inner: Str) -> Path {
+  name = if inner == "" { "{store}" } else { "{store}/{inner}" }
+  @top.inside(name) else panic("the table only gives out plain names")
+}
+
+// A symbolic link could lead out of its store, so this only reports files and folders.
+fn kind_in(stat: io.Stat) -> Kind? {
+  match stat.kind {
+    :file => :file
+    :folder => :folder
+    else => none
+  }
+}
+
+fn Folders.kind_of(self, store: Str, inner: Str) -> Kind? {
+  path = @path(store, inner)
+
+  // A stat would fail if there were a file on the way, which just means that nothing is there.
+  if not io.exists(path) { return none }
+  kind_in(try io.stat_no_follow(path))
+}
+
+fn Folders.entries_of(self, store: Str, inner: Str) -> List<Entry> {
+  io.list(@path(store, inner))
+    .filter_map(entry => Entry { name: entry.name, kind: try kind_in(entry.stat) })
+}
+
+fn Folders.save(self, store: Str, inner: Str, text: Str) {
+  (folder, name) = inner.cut_last('/')
+  io.make_folders(@path(store, if name is none { "" } else { folder }))
+  io.save(@path(store, inner), text)
+}
+
+fn show(table: Table, folders: Folders, path: Str) {
+  found = table.resolve(
+    path,
+    (store, inner) => folders.kind_of(store, inner),
+  ) catch overlay.PathError(e) {
+    Console.print("refused: {e}")
+    return
+  }
+
+  item = found else return Console.print("{path} isn't there")
+  Console.print(
+    "{path} is {item.store}:{item.path}, {io.read_text(folders.path(item.store, item.path))}"
+  )
+}
+
+fn play(folders: Folders) {
+  folders.save("base", "art/hero.txt", "a knight")
+  folders.save("base", "art/spider.txt", "eight legs")
+  folders.save("base", "art/tree.txt", "an oak")
+  folders.save("mod", "v2/art/hero.txt", "a wizard")
+
+  var table = Table()
+  table.mount("/game", "base")
+  mod = table.mount("/game", "mod", root: "v2")
+  table.mount("/game", "player", :writable)
+  table.hide(mod, "/game/art/spider.txt")
+  table.alias("/skin", "/game/art")
+
+  for path in ["/skin/hero.txt", "/skin/tree.txt", "/skin/spider.txt", "/game/../secret"] {
+    show(table, folders, path)
+  }
+
+  target = table.resolve_write("/skin/tree.txt", (store, inner) => folders.kind_of(store, inner))
+  folders.save(target.store, target.path, "a palm")
+  show(table, folders, "/game/art/tree.txt")
+
+  entries = table.list(
+    "/skin",
+    (store, inner) => folders.kind_of(store, inner),
+    (store, inner) => folders.entries_of(store, inner),
+  )
+  if entries is some(found) {
+    Console.print("/skin has {found.map(entry => entry.name).join(", ")}")
+  }
+
+  names = table.names_of("mod", "v2/art/hero.txt", (store, inner) => folders.kind_of(store, inner))
+  Console.print("the mod's hero is at {names.join(" and ")}")
+}
+
+fn main() { io.with_temp_folder(top => play(Folders { top })) }
