@@ -17,3 +17,22 @@
 5. A write never goes to a read-only layer, and what I write is what I read back.
 6. A folder lists exactly the names that can be found in it, each once.
 7. No arrangement of aliases makes a lookup run forever.
+
+## Other rules
+- A leading slash is optional, and empty names and `.` are ignored. A backslash or a NUL is refused.
+- A mount point, a layer's root and both ends of an alias can't have any `..`. A reverse lookup's
+  path may, as long as it stays in the store.
+- Mounts and aliases compete by depth. An alias can't share its path with a mount or another alias.
+- A mount or an alias is made at the path as written, even under an alias, and isn't seen from that
+  alias's target. `hide` and `unhide` do follow aliases.
+- An alias is refused if it would close a ring in which each one's target is at, above or under the
+  next one's path, even if no lookup would really loop. So with `/data` standing for `/game`, an alias
+  inside `/game` has to name its target by `/game/…`, and not `/data/…`.
+- `hide` and `unhide` are refused unless the layer is in the mount that serves the path now.
+- A file conceals a lower layer's folder of the same name, with all that's in it.
+- A path with a mount or an alias somewhere under it is a folder, and conceals a stored file there.
+  A mount or an alias that has nothing to show isn't itself listed.
+- A listing is sorted by bytes, and leaves out a store's names that no path could reach.
+- A write goes to the highest writable layer, even if a lower writable one has the item. It's refused
+  if it would turn a file into a folder or a folder into a file.
+- A merged folder resolves to its highest copy, so its lower copies have no names.
