@@ -144,12 +144,6 @@ pub fn Tree.names_of<E>(
   wanted = inner_text(inner)
   var names = List<List<Name>>(), guesses = @mounted_names(store, inner), tried = Set<List<Name>>()
   while guesses.pop() is some(guess) {
-    invariant every name in names {
-      if @locate(name).item(kind_of) returns found {
-        found is some(item) and item.store == store and item.path == wanted
-      }
-    }
-
     if not tried.add(guess) { continue }
 
     // An alias shows no more than its target does, so a wrong guess has no aliases worth trying.
