@@ -77,6 +77,19 @@ fn Layer.has_file_on_way<E>(self, path: [Name], kind_of: fn(Str, Str) -> Kind? f
   false
 }
 
+// Whether the store could make the folders that lead to a path. Unlike a read, that also depends on
+// what's above the layer's root.
+fn Layer.can_make_way<E>(self, path: [Name], kind_of: fn(Str, Str) -> Kind? fails E) -> Bool
+    fails E {
+  inner = @root + path
+  for size in 0..inner.size {
+    kind = kind_of(@store, inner_text(inner[..size])) else return true
+    if kind == :file { return false }
+  }
+
+  true
+}
+
 // Returns the highest copy of a path, unless a layer above that conceals it. A file conceals a
 // lower folder of the same name, with all that's in it, just as a marker does.
 pub fn find<E>(stack: [Layer], path: [Name], kind_of: fn(Str, Str) -> Kind? fails E) -> Item?
@@ -178,7 +191,7 @@ pub fn destination<E>(
     fail if kind == :file { :folder_in_way } else { :file_in_way }
   }
 
-  if shows_file_on_way(stack, path, kind_of) or layer.has_file_on_way(path, kind_of) {
+  if shows_file_on_way(stack, path, kind_of) or not layer.can_make_way(path, kind_of) {
     fail :file_in_way
   }
 

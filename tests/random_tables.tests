@@ -74,7 +74,7 @@ fn Trial.mount(edit self) {
   }
 
   store = @pick(store_names)
-  root = @path(1)
+  root = @path(if @rng.below(3) == 0 { 3 } else { 1 })  // Most deep roots have little to show.
   is_writable = @rng.below(2) == 0
   if @model.aliases.has(at) {
     expect @world.table.mount(at, store) fails :occupied(_)

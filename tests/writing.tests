@@ -59,3 +59,18 @@ test "a write never turns a file into a folder, or a folder into a file" {
   expect world.write(each("/file/a", "/file/a/b", "/covered/b")) fails :file_in_way
   expect world.write("/file", :folder) fails :file_in_way
 }
+
+test "a write is refused if there's a file on the way to its layer's root" {
+  var world = World(["s:saves"])
+  world.table.mount("/m", "s", :writable, root: each("saves", "saves/slot1", "saves/slot1/auto"))
+  expect world.destination("/m/a.sav", each(:file, :folder)) fails :file_in_way
+  expect world.destination("/m", :folder) fails :file_in_way
+}
+
+test "a file on the way to a layer's root doesn't affect the other layers" {
+  var world = World(["s:saves", "user:a.sav"])
+  world.table.mount("/m", "user", :writable)
+  world.table.mount("/m", "s", root: "saves/slot1")
+  expect world.read("/m/a.sav") == "user:a.sav"
+  expect world.write("/m/b.sav") == "user:b.sav" and world.list("/m") == "a.sav b.sav"
+}
