@@ -34,5 +34,8 @@
   A mount or an alias that has nothing to show isn't itself listed.
 - A listing is sorted by bytes, and leaves out a store's names that no path could reach.
 - A write goes to the highest writable layer, even if a lower writable one has the item. It's refused
-  if it would turn a file into a folder or a folder into a file.
+  if it would turn a file into a folder or a folder into a file, even above the layer's root.
+- A write with several faults is refused for the first of these: it's a file on the way to a mount or
+  an alias; nothing is mounted; no layer is writable; the mount shows the other kind there; a file is
+  on the way; a higher layer would conceal it.
 - A merged folder resolves to its highest copy, so its lower copies have no names.

@@ -3,7 +3,7 @@
 //
 // Its paths are written "/a/b", and the top is "".
 
-import overlay { Item, Kind, LayerId }
+import overlay { Destination, Item, Kind, LayerId, WriteError }
 import ./stores { Stores }
 
 pub data Sheet {
@@ -67,6 +67,36 @@ pub fn Model.item(self, stores: Stores, path: Str) -> Item? {
 
 pub fn Model.kind(self, stores: Stores, path: Str) -> Kind? {
   if @leads_to_point(path) { :folder } else { @item(stores, path)?.kind }
+}
+
+// Makes the write in a copy of the stores, and sees whether it did what the caller wanted. If there
+// are several reasons to refuse it, this gives the first in the order of NOTES.md.
+pub fn Model.destination(self, stores: Stores, path: Str, kind: Kind) -> Destination
+    fails WriteError {
+  if kind == :file and @leads_to_point(path) { fail :folder_in_way }
+  sheets = @sheets_for(path)
+  if sheets.is_empty() { fail :not_mounted }
+  sheet = sheets.last_where(sheet => sheet.is_writable) else fail :read_only
+
+  // The mount is looked at alone, since a deeper one can make a stored file look like a folder.
+  alone = Model { sheets }
+  real_path = @real_path(path)
+  other_kind: WriteError = if kind == :file { :folder_in_way } else { :file_in_way }
+  if alone.item(stores, real_path) is some(item) and item.kind != kind { fail other_kind }
+  for end, byte in real_path.bytes {
+    if byte == '/' and alone.item(stores, real_path[..end])?.kind == :file { fail :file_in_way }
+  }
+
+  stored = sheet.root + real_path[sheet.at.size..]
+  inner = stored.trim_prefix("/")
+  folder = stored.cut_last('/').0.trim_prefix("/")
+  var after = copy stores
+  if inner != "" and not after.create(sheet.store, folder, :folder) { fail :file_in_way }
+  is_stored = after.create(sheet.store, inner, kind)
+  if alone.item(after, real_path)?.layer != sheet.id { fail :shadowed }
+  if not is_stored { fail other_kind }
+
+  Destination { store: sheet.store, path: inner, layer: sheet.id, current: @item(stores, path) }
 }
 
 pub fn Model.can_step_up_from(self, path: Str) -> Bool {

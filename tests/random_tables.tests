@@ -2,7 +2,7 @@
 
 import overlay { Entry, Kind, LayerId }
 import random
-import ./model { Model, Sheet, is_within }
+import ./model { Model, Sheet }
 import ./world { World }
 
 // With so few names, mounts, aliases and items keep colliding. One is a prefix of the other.
@@ -161,7 +161,7 @@ test "a reverse lookup gives just the paths that read the item" (seed: u64) {
   }
 }
 
-test "a write is read back, and is only refused for a reason" (seed: u64) {
+test "a write is read back, or is refused for the model's reason" (seed: u64) {
   Trial { world, model, .. } = Trial(seed)
   for path in paths_to_depth(3) {
     for kind in Kind.all { check_write(world, model, path, kind) }
@@ -169,37 +169,14 @@ test "a write is read back, and is only refused for a reason" (seed: u64) {
 }
 
 fn check_write(world: World, model: Model, path: Str, kind: Kind) {
-  sheets = model.sheets_for(path)
-  sheet = sheets.last_where(sheet => sheet.is_writable) else {
-    expect world.destination(path, kind) fails :not_mounted | :read_only | :folder_in_way
+  expected = model.destination(world.stores, path, kind) catch reason {
+    expect world.refusal(path, kind) == reason
     return
   }
 
-  // Make the write in a copy of the stores, and see whether it did what the caller wanted.
-  real_path = model.real_path(path)
-  stored = sheet.root + real_path[sheet.at.size..]
-  inner = stored.trim_prefix("/")
-  var stores = copy world.stores
-  is_stored = stores.create(sheet.store, inner, kind)
-  is_read_back = model.item(stores, path)?.layer == sheet.id
+  expect world.destination(path, kind) == expected
 
-  // The mount is looked at alone, since a deeper one can make a stored file look like a folder.
-  alone = Model { sheets }
-  changes_a_kind = paths_to_depth(real_path.count("/")).any(other => {
-    before = alone.item(world.stores, other) else return false
-    if other == real_path {
-      before.kind != kind
-    } else {
-      is_within(real_path, other) and before.kind == :file
-    }
-  })
-
-  target = world.destination(path, kind) catch _ {
-    expect not is_stored or not is_read_back or changes_a_kind
-    return
-  }
-
-  expect (target.store, target.path, target.layer) == (sheet.store, inner, sheet.id)
-  expect target.current == model.item(world.stores, path)
-  expect is_stored and is_read_back and not changes_a_kind
+  var after = copy world
+  written = after.write(path, kind)
+  expect after.read(path) == written and after.kind_at(path) == kind
 }

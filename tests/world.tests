@@ -1,6 +1,6 @@
 // A table together with its stores, with answers as short texts that tests can compare.
 
-import overlay { Destination, Entry, Kind, Table }
+import overlay { Destination, Entry, Kind, Table, WriteError }
 import ./stores { Stores }
 
 pub data World { table: Table, stores: Stores }
@@ -32,6 +32,11 @@ pub fn World.list(self, folder: Str) -> Text? {
 
 pub fn World.destination(self, path: Str, kind: Kind = :file) -> Destination {
   @table.resolve_write(path, (store, inner) => @stores.kind_of(store, inner), kind)
+}
+
+pub fn World.refusal(self, path: Str, kind: Kind) -> WriteError? {
+  _ = @destination(path, kind) catch WriteError(reason) { return reason }
+  none
 }
 
 // Creates an item where the table says to, and returns where that was.
