@@ -216,7 +216,8 @@ fn shows_file_on_way<E>(
   false
 }
 
-// What kind_of would say once an item and the folders that lead to it had been created.
+// What kind_of would say once an item and the folders that lead to it had been created. An item
+// that's there already keeps its kind, since no write can change that.
 fn kind_after<E>(
   written: Item,
   store: Str,
@@ -224,7 +225,7 @@ fn kind_after<E>(
   kind_of: fn(Str, Str) -> Kind? fails E,
 ) -> Kind? fails E {
   if store == written.store {
-    if path == written.path { return written.kind }
+    if path == written.path { return kind_of(store, path) else written.kind }
     if is_under(written.path, path) { return :folder }
   }
 

@@ -168,6 +168,23 @@ test "a write is read back, or is refused for the model's reason" (seed: u64) {
   }
 }
 
+// Random tables seldom stack overlapping parts of one store, where a write can change what the
+// layers above it show. So this tries all the small stacks of that kind.
+test "writes beneath layers of the same store agree with the model" {
+  var model = Model {}
+  var world = World([each("x:/", "x:a", "x:a/", "x:a/a", "x:a/a/"), each("y:/", "y:a", "y:a/")])
+  for level in 0..3 {
+    store = if level == 0 { "x" } else { each("x", "y") }
+    root = each("", "/a", "/a/a")
+    id = world.table.mount("", store, if level == 0 { :writable } else { :read_only }, root)
+    model.sheets.push(Sheet { id, at: "", store, root, is_writable: level == 0, hidden: Set() })
+  }
+
+  for path in ["", "/a", "/a/a"] {
+    for kind in Kind.all { check_write(world, model, path, kind) }
+  }
+}
+
 fn check_write(world: World, model: Model, path: Str, kind: Kind) {
   expected = model.destination(world.stores, path, kind) catch reason {
     expect world.refusal(path, kind) == reason

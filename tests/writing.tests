@@ -49,6 +49,14 @@ test "a write is refused if it would conceal itself through an overlapping layer
   expect world.write("/overrides", :folder) == "disk:overrides"
 }
 
+test "a folder isn't made over a file that conceals itself through an overlapping layer" {
+  var world = World(["disk:a", "top:/"])
+  world.table.mount("/", "disk", :writable)
+  world.table.mount("/", "disk", root: "a")
+  world.table.mount("/", "top")
+  expect world.destination("/a", :folder) fails :shadowed
+}
+
 test "a write never turns a file into a folder, or a folder into a file" {
   var world = World(["base:file", "base:folder/a", "user:covered", "top:covered/a"])
   world.table.mount("/", "base")
