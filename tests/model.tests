@@ -99,8 +99,20 @@ pub fn Model.destination(self, stores: Stores, path: Str, kind: Kind) -> Destina
   Destination { store: sheet.store, path: inner, layer: sheet.id, current: @item(stores, path) }
 }
 
-pub fn Model.can_step_up_from(self, path: Str) -> Bool {
-  path != "" and not @forms(path).any(form => @points().has(form))
+// Walks a path that may have any steps, and returns where it ends. That's none if a ".." would
+// leave a mount, an alias or the top.
+pub fn Model.walk(self, path: Str) -> Text? {
+  var here = ""
+  for step in path.split('/') {
+    if step == ".." {
+      if here == "" or @forms(here).any(form => @points().has(form)) { return none }
+      here = here.cut_last('/').0
+    } else if step != "" and step != "." {
+      here.add("/{step}")
+    }
+  }
+
+  here
 }
 
 // Whether the aliases form a ring in which each one's target overlaps the next one's path.

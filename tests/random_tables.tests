@@ -46,6 +46,13 @@ fn Trial.path(edit self, max_depth: Int) -> Text {
   path
 }
 
+// Returns a path with "..", "." and empty names anywhere in it. Some go deeper than any mount.
+fn Trial.winding_path(edit self) -> Text {
+  var path = @path(6)
+  for _ in 0..@rng.below(9) { path.add("/{@pick(names + ["..", "..", "..", ".", ""])}") }
+  if @rng.below(4) == 0 { path.trim_prefix("/") } else { path }
+}
+
 fn Trial.step(edit self) {
   match @rng.below(12) {
     0..=3 => @mount()
@@ -123,7 +130,7 @@ fn Trial.mark(edit self) {
   }
 }
 
-test "reads, listings and parent steps agree with the model" (seed: u64) {
+test "reads and listings agree with the model" (seed: u64) {
   Trial { world, model, .. } = Trial(seed)
   for path in paths_to_depth(4) {
     item = world.table.resolve(path, (store, inner) => world.stores.kind_of(store, inner))
@@ -138,13 +145,49 @@ test "reads, listings and parent steps agree with the model" (seed: u64) {
     } else {
       expect world.entries(path) is none
     }
-
-    if model.can_step_up_from(path) {
-      expect world.read("{path}/..") == world.read(path.cut_last('/').0)
-    } else {
-      expect world.read("{path}/..") fails :escapes(_)
-    }
   }
+}
+
+test "every call follows a parent step, unless it would leave a mount or an alias" (seed: u64) {
+  var trial = Trial(seed)
+  for path in paths_to_depth(4) { check_steps(trial.world, trial.model, "{path}/..") }
+  for _ in 0..40 {
+    path = trial.winding_path()
+    check_steps(trial.world, trial.model, path)
+  }
+}
+
+fn check_steps(world: World, model: Model, path: Str) {
+  plain = model.walk(path) else return check_escape(world, model, path)
+  item = world.table.resolve(path, (store, inner) => world.stores.kind_of(store, inner))
+  expect item == model.item(world.stores, plain)
+  expect world.kind_at(path) == model.kind(world.stores, plain)
+  expect world.entries(path) == world.entries(plain)
+
+  refusal = world.refusal(plain, :file)
+  expect world.refusal(path, :file) == refusal
+  if refusal is none { expect world.destination(path) == world.destination(plain) }
+
+  top = model.sheets_for(plain).last() else return
+  var marked = copy world, expected = copy world
+  marked.table.hide(top.id, path)
+  expected.table.hide(top.id, plain)
+  expect marked.read(plain) == expected.read(plain)
+  marked.table.unhide(top.id, path)
+  expected.table.unhide(top.id, plain)
+  expect marked.read(plain) == expected.read(plain)
+}
+
+fn check_escape(world: World, model: Model, path: Str) {
+  expect world.read(path) fails :escapes(path)
+  expect world.kind_at(path) fails :escapes(path)
+  expect world.entries(path) fails :escapes(path)
+  expect world.destination(path) fails :escapes(path)
+
+  sheet = model.sheets.last() else return
+  var table = copy world.table
+  expect table.hide(sheet.id, path) fails :escapes(path)
+  expect table.unhide(sheet.id, path) fails :escapes(path)
 }
 
 test "a reverse lookup gives just the paths that read the item" (seed: u64) {
