@@ -3,10 +3,11 @@
 
 import ./path_map { PathMap }
 import ./paths { Name, PathError, inner_text, parse }
+import ./points {
+  Point, deepest_point, form_after, inside_mount, last_form_stays, next_form, real_path,
+  serving_stack,
+}
 import ./stack { Entry, Item, Kind, Layer, LayerId, Marker, find, merge }
-
-// A mount's layers, or the path that an alias stands for.
-pub type Point = mount(List<Layer>) | alias(List<Name>)
 
 pub type Tree {
   pub readonly points: PathMap<Point> = PathMap.new(),
@@ -65,12 +66,24 @@ pub fn Tree.locate(self, start: [Name]) -> Place {
     }
   }
 
+  // Each alias on the way is replaced by its target, until none is left.
+  claim result.point + result.inside == real_path(@points.entries, start)
+  claim identical(result.stack, serving_stack(@points.entries, start))
+  claim result.inside == inside_mount(@points.entries, start)
+
   var path = copy start, branches = List<List<Name>>()
   for hop in 0..=@points.entries.size {
     invariant if hop == 0 {
       path == start
     } else {
       @points.deepest(start) is some(size) and @is_alias(start[..size])
+    }
+
+    invariant path == form_after(@points.entries, start, hop)
+
+    prove @points.deepest(path) == deepest_point(@points.entries, path)
+    proof if next_form(@points.entries, path) is none {
+      last_form_stays(@points.entries, start, hop, @points.entries.size)
     }
 
     if @branches.has(path) { branches.push(path) }

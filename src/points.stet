@@ -1,0 +1,60 @@
+// What a set of mounts and aliases means, said slowly and plainly for claims to use. This shares no
+// code with the tree, whose lookups are proved to agree with it.
+
+import ./paths { Name }
+import ./stack { Layer }
+
+// A mount's layers, or the path that an alias stands for.
+pub type Point = mount(List<Layer>) | alias(List<Name>)
+
+pub type Points = Map<List<Name>, Point>
+
+// How many of a path's names make up the deepest point on its way.
+pub spec fn deepest_point(points: Points, path: [Name]) -> Int? {
+  claim if result is some(size) { 0 <= size <= path.size and points.has(path[..size]) }
+  claim every size in 0..=path.size {
+    if points.has(path[..size]) { result is some(deepest) and size <= deepest }
+  }
+
+  if points.has(path) { return path.size }
+  if path.is_empty() { none } else { deepest_point(points, path[..path.size - 1]) }
+}
+
+// If the deepest point on a path's way is an alias, this is the path with its target in its place.
+pub spec fn next_form(points: Points, path: [Name]) -> [Name]? {
+  size = try deepest_point(points, path)
+  some(:alias(target)) = points.get(path[..size]) else return none
+  target + path[size..]
+}
+
+// What a path becomes after following up to this many aliases.
+pub spec fn form_after(points: Points, path: [Name], hops: Int) -> [Name] {
+  if hops <= 0 { return path }
+  form = form_after(points, path, hops - 1)
+  next_form(points, form) else form
+}
+
+// Where a path leads once all its aliases are followed.
+pub spec fn real_path(points: Points, path: [Name]) -> [Name] {
+  form_after(points, path, points.size)
+}
+
+// The layers of the mount that serves a path, if any does.
+pub spec fn serving_stack(points: Points, path: [Name]) -> [Layer] {
+  real = real_path(points, path)
+  size = deepest_point(points, real) else return []
+  if points.get(real[..size]) is some(:mount(stack)) { stack } else { [] }
+}
+
+// Where a path leads, starting from the mount that serves it.
+pub spec fn inside_mount(points: Points, path: [Name]) -> [Name] {
+  real = real_path(points, path)
+  real[(deepest_point(points, real) else 0)..]
+}
+
+pub proof fn last_form_stays(points: Points, path: [Name], hops: Int, later: Int) {
+  require 0 <= hops <= later, next_form(points, form_after(points, path, hops)) is none
+  claim form_after(points, path, later) == form_after(points, path, hops)
+
+  if later > hops { last_form_stays(points, path, hops, later - 1) }
+}
