@@ -9,6 +9,7 @@
 pub module
 
 import ./src/paths { parse_downward, virtual_text }
+import ./src/points { is_refused }
 import ./src/stack { Layer }
 import ./src/tree { Tree }
 
@@ -37,6 +38,9 @@ TableError is Shown {
 pub type Table { tree: Tree, layers_made: Int }
 
 pub fn Table.new() -> Table { Table { tree: Tree.new(), layers_made: 0 } }
+
+// Whether a path has a ".." that leaves a mount, an alias or the top, or has a backslash or a NUL.
+spec fn Table.refuses(self, path: Str) -> Bool { is_refused(@tree.points.entries, path) }
 
 // Shows a store at a virtual path, or just the part of it that's under root. The new layer goes on
 // top of those at that same path, unless beneath names one for it to go directly under.
@@ -90,17 +94,23 @@ pub fn Table.unalias(edit self, at: Str) -> ignorable Bool fails PathError {
 // Puts a hidden marker in a layer. That conceals a virtual path, and all that's under it, in the
 // layers beneath. The layer's own items, higher layers and deeper mounts still show.
 pub fn Table.hide(edit self, layer: LayerId, path: Str) fails PathError | TableError {
+  claim (fails PathError) == (old self).refuses(path)
+
   if not @tree.set_marker(layer, @tree.parse(path), true) { fail TableError.layer_not_there(path) }
 }
 
 // Removes the layer's marker on exactly this path, if it has one.
 pub fn Table.unhide(edit self, layer: LayerId, path: Str) fails PathError | TableError {
+  claim (fails PathError) == (old self).refuses(path)
+
   if not @tree.set_marker(layer, @tree.parse(path), false) { fail TableError.layer_not_there(path) }
 }
 
 // Returns the stored item to read for a path, or none if there's nothing to read.
 pub fn Table.resolve<E>(self, path: Str, kind_of: fn(Str, Str) -> Kind? fails E) -> Item?
     fails PathError | E {
+  claim (fails PathError) == @refuses(path)
+
   @tree.locate(@tree.parse(path)).item(kind_of)
 }
 
@@ -112,6 +122,8 @@ pub fn Table.resolve_write<E>(
   kind_of: fn(Str, Str) -> Kind? fails E,
   kind: Kind = :file,
 ) -> Destination fails PathError | WriteError | E {
+  claim (fails PathError) == @refuses(path)
+
   place = @tree.locate(@tree.parse(path))
   if kind == :file and not place.branches.is_empty() { fail WriteError.folder_in_way }
   stack.destination(place.stack, place.inside, kind, kind_of)
@@ -121,6 +133,8 @@ pub fn Table.resolve_write<E>(
 // if no store has one there for resolve to return.
 pub fn Table.kind_at<E>(self, path: Str, kind_of: fn(Str, Str) -> Kind? fails E) -> Kind?
     fails PathError | E {
+  claim (fails PathError) == @refuses(path)
+
   @tree.locate(@tree.parse(path)).kind(kind_of)
 }
 
@@ -133,6 +147,8 @@ pub fn Table.list<E>(
   kind_of: fn(Str, Str) -> Kind? fails E,
   entries_of: fn(Str, Str) -> List<Entry> fails E,
 ) -> List<Entry>? fails PathError | E {
+  claim (fails PathError) == @refuses(folder)
+
   @tree.list(@tree.parse(folder), kind_of, entries_of)
 }
 

@@ -23,11 +23,74 @@ pub fn is_name(text: Str) -> Bool {
     and text.bytes.all(byte => byte != '/' and byte != '\\' and byte != 0)
 }
 
+// Where the steps between a path's slashes lead from the top, if none is refused.
+pub spec fn walked(steps: [[u8]]) -> [[u8]] {
+  step = steps.last() else return []
+  before = walked(steps[..steps.size - 1])
+  if step == ".." { return before[..max(before.size - 1, 0)] }
+  if step == "" or step == "." { before } else { before + [step] }
+}
+
+pub spec fn has_bad_step(steps: [[u8]]) -> Bool {
+  any step in steps { step.has('\\') or step.has(0) }
+}
+
+// Whether one of the steps is a ".." that's taken in this folder.
+pub spec fn steps_out_of(steps: [[u8]], folder: [[u8]]) -> Bool {
+  step = steps.last() else return false
+  before = steps[..steps.size - 1]
+  (step == ".." and walked(before) == folder) or steps_out_of(before, folder)
+}
+
+proof fn step_out_counts(steps: [[u8]], at: Int) {
+  require 0 <= at < steps.size, steps[at] == ".."
+  claim steps_out_of(steps, walked(steps[..at]))
+
+  if at < steps.size - 1 { step_out_counts(steps[..steps.size - 1], at) }
+}
+
+pub proof fn stays_inside(steps: [[u8]], at: Int) {
+  require 0 <= at <= steps.size
+  claim steps_out_of(steps, walked(steps[..at])) or walked(steps[..at]).is_prefix_of(walked(steps))
+
+  if at < steps.size { stays_inside(steps[..steps.size - 1], at) }
+}
+
 // Reads a path, ignoring empty names and ".". A ".." is refused at the top, and in any folder for
 // which is_boundary returns true.
 pub fn parse(path: Str, is_boundary: fn([Name]) -> Bool) -> List<Name> fails PathError {
+  spec steps = path.parts('/')
+
+  claim if succeeds { result == walked(steps) and not has_bad_step(steps) }
+  claim if succeeds {
+    every folder: List<Name> {
+      if steps_out_of(steps, folder) { not folder.is_empty() and not is_boundary(folder) }
+    }
+  }
+
+  claim if fails :escapes(_) {
+    any folder: List<Name> {
+      steps_out_of(steps, folder) and (folder.is_empty() or is_boundary(folder))
+    }
+  }
+
+  claim if fails :bad_name(_) { has_bad_step(steps) }
+
   var names = List<Name>()
+  spec var done = 0
   for part in path.split('/') {
+    invariant 0 <= done <= steps.size and _rest.remaining() == steps[done..]
+    invariant names == walked(steps[..done])
+    invariant not has_bad_step(steps[..done])
+    invariant every folder: List<Name> {
+      if steps_out_of(steps[..done], folder) { not folder.is_empty() and not is_boundary(folder) }
+    }
+
+    prove part == steps[done]
+    prove not part.has('/')
+    proof if part == ".." { step_out_counts(steps, done) }
+    prove steps[..done + 1][..done] == steps[..done]
+    spec done += 1
     if part == ".." {
       if names.is_empty() or is_boundary(names) { fail :escapes(path) }
       _ = names.pop()

@@ -1,7 +1,7 @@
 // What a set of mounts and aliases means, said slowly and plainly for claims to use. This shares no
 // code with the tree, whose lookups are proved to agree with it.
 
-import ./paths { Name }
+import ./paths { Name, has_bad_step, steps_out_of }
 import ./stack { Layer }
 
 // A mount's layers, or the path that an alias stands for.
@@ -52,9 +52,27 @@ pub spec fn inside_mount(points: Points, path: [Name]) -> [Name] {
   real[(deepest_point(points, real) else 0)..]
 }
 
-pub proof fn last_form_stays(points: Points, path: [Name], hops: Int, later: Int) {
-  require 0 <= hops <= later, next_form(points, form_after(points, path, hops)) is none
-  claim form_after(points, path, later) == form_after(points, path, hops)
+// Whether a path is itself a mount or an alias, as it's written or after following some aliases.
+pub spec fn is_point(points: Points, path: [Name]) -> Bool {
+  any hops in 0..=points.size { points.has(form_after(points, path, hops)) }
+}
 
-  if later > hops { last_form_stays(points, path, hops, later - 1) }
+// Whether a path has a ".." that steps out of a mount, an alias or the top.
+pub spec fn escapes(points: Points, path: Str) -> Bool {
+  any folder: List<Name> {
+    steps_out_of(path.parts('/'), folder) and (folder.is_empty() or is_point(points, folder))
+  }
+}
+
+pub spec fn is_refused(points: Points, path: Str) -> Bool {
+  escapes(points, path) or has_bad_step(path.parts('/'))
+}
+
+pub proof fn last_form_stays(points: Points, path: [Name], hops: Int, limit: Int) {
+  require 0 <= hops, next_form(points, form_after(points, path, hops)) is none
+  claim every later in hops..=limit {
+    form_after(points, path, later) == form_after(points, path, hops)
+  }
+
+  if limit > hops { last_form_stays(points, path, hops, limit - 1) }
 }

@@ -2,10 +2,10 @@
 // serves each path.
 
 import ./path_map { PathMap }
-import ./paths { Name, PathError, inner_text, parse }
+import ./paths { Name, PathError, has_bad_step, inner_text, parse, stays_inside, walked }
 import ./points {
-  Point, deepest_point, form_after, inside_mount, last_form_stays, next_form, real_path,
-  serving_stack,
+  Point, deepest_point, escapes, form_after, inside_mount, is_point, is_refused, last_form_stays,
+  next_form, real_path, serving_stack,
 }
 import ./stack { Entry, Item, Kind, Layer, LayerId, Marker, find, merge }
 
@@ -29,18 +29,56 @@ pub fn Tree.new() -> Tree { Tree {} }
 
 // Reads a path whose parent steps each have to stay inside the mount or alias that they start in.
 pub fn Tree.parse(self, path: Str) -> List<Name> fails PathError {
+  spec steps = path.parts('/')
+
+  claim fails == is_refused(@points.entries, path)
+  claim if fails :escapes(_) { escapes(@points.entries, path) }
+  claim if fails :bad_name(_) { has_bad_step(steps) }
+  claim if succeeds { result == walked(steps) }
+
+  // Once a path has entered a mount or an alias, it ends inside it.
+  claim every point: List<Name> {
+    every at in 0..=steps.size {
+      if succeeds and point == walked(steps[..at]) and is_point(@points.entries, point) {
+        point.is_prefix_of(result)
+      }
+    }
+  }
+
+  prove every at in 0..=steps.size {
+    paths.steps_out_of(steps, walked(steps[..at]))
+      or walked(steps[..at]).is_prefix_of(walked(steps))
+  } by {
+    stays_inside(steps, at)
+  }
+
   parse(path, names => @reaches_point(names))
 }
 
 // Whether a path is itself a point, either as it's written or after following some aliases.
 fn Tree.reaches_point(self, path: [Name]) -> Bool {
+  claim result == is_point(@points.entries, path)
+
   // This runs for each parent step, so copying the whole path would make a long one take quadratic
   // time. The head is just kept longer than any point.
   var head = List<Name>(), tail = path
-  for _ in 0..=@points.entries.size {
+  for hop in 0..=@points.entries.size {
+    invariant head + tail == form_after(@points.entries, path, hop)
+    invariant every earlier in 0..hop {
+      not @points.entries.has(form_after(@points.entries, path, earlier))
+    }
+
+    spec form = form_after(@points.entries, path, hop)
+    proof if next_form(@points.entries, form) is none {
+      last_form_stays(@points.entries, path, hop, @points.entries.size)
+    }
+
     more = tail.first_items(@points.depth + 1)
     head.extend(more)
     tail = tail[more.size..]
+    prove head + tail == form
+    prove every size in 0..=head.size { head[..size] == form[..size] }
+    prove @points.deepest(head) == deepest_point(@points.entries, form)
     size = @points.deepest(head) else return false
     if size == head.size { return true }
     :alias(target) = @points.entries[head[..size]] else return false
