@@ -57,6 +57,15 @@ pub spec fn is_point(points: Points, path: [Name]) -> Bool {
   any hops in 0..=points.size { points.has(form_after(points, path, hops)) }
 }
 
+pub spec fn has_point_under(points: Points, folder: [Name]) -> Bool {
+  any at, _ in points { folder.size < at.size and at[..folder.size] == folder }
+}
+
+// Whether a path has a mount or an alias under it, as it's written or after following some aliases.
+pub spec fn leads_to_point(points: Points, path: [Name]) -> Bool {
+  any hops in 0..=points.size { has_point_under(points, form_after(points, path, hops)) }
+}
+
 // Whether a path has a ".." that steps out of a mount, an alias or the top.
 pub spec fn escapes(points: Points, path: Str) -> Bool {
   any folder: List<Name> {

@@ -4,8 +4,8 @@
 import ./path_map { PathMap }
 import ./paths { Name, PathError, has_bad_step, inner_text, parse, stays_inside, walked }
 import ./points {
-  Point, deepest_point, escapes, form_after, inside_mount, is_point, is_refused, last_form_stays,
-  next_form, real_path, serving_stack,
+  Point, Points, deepest_point, escapes, form_after, has_point_under, leads_to_point, inside_mount,
+  is_point, is_refused, last_form_stays, next_form, real_path, serving_stack,
 }
 import ./stack { Entry, Item, Kind, Layer, LayerId, Marker, find, merge }
 
@@ -13,6 +13,31 @@ pub type Tree {
   pub readonly points: PathMap<Point> = PathMap.new(),
   // For each folder that has a point somewhere under it, the names in it that lead to one.
   branches: Map<List<Name>, Set<Name>> = Map(),
+}
+  // The branches have each step on the way to a point, and no others.
+  claim every at, _ in @points.entries {
+    every size in 0..at.size { has_step(@branches, at[..size], at[size]) }
+  }
+  claim every folder, names in @branches {
+    not names.is_empty() and every name in names { is_on_way(@points.entries, folder, name) }
+  }
+
+spec fn has_step(branches: Map<List<Name>, Set<Name>>, folder: [Name], name: Name) -> Bool {
+  branches.get(folder) is some(names) and names.has(name)
+}
+
+spec fn is_on_way(points: Points, folder: [Name], name: Name) -> Bool {
+  any at, _ in points {
+    folder.size < at.size and at[..folder.size] == folder and at[folder.size] == name
+  }
+}
+
+proof fn branch_has_point_under(tree: Tree, folder: [Name]) {
+  claim tree.branches.has(folder) == has_point_under(tree.points.entries, folder)
+
+  prove every at, _ in tree.points.entries {
+    if folder.size < at.size { has_step(tree.branches, at[..folder.size], at[folder.size]) }
+  }
 }
 
 // Where a path leads once its aliases are followed. If no mount serves it, the stack is empty.
@@ -109,6 +134,8 @@ pub fn Tree.locate(self, start: [Name]) -> Place {
   claim identical(result.stack, serving_stack(@points.entries, start))
   claim result.inside == inside_mount(@points.entries, start)
 
+  claim result.branches.is_empty() != leads_to_point(@points.entries, start)
+
   var path = copy start, branches = List<List<Name>>()
   for hop in 0..=@points.entries.size {
     invariant if hop == 0 {
@@ -118,7 +145,11 @@ pub fn Tree.locate(self, start: [Name]) -> Place {
     }
 
     invariant path == form_after(@points.entries, start, hop)
+    invariant branches.is_empty() != any earlier in 0..hop {
+      has_point_under(@points.entries, form_after(@points.entries, start, earlier))
+    }
 
+    proof branch_has_point_under(self, path)
     prove @points.deepest(path) == deepest_point(@points.entries, path)
     proof if next_form(@points.entries, path) is none {
       last_form_stays(@points.entries, start, hop, @points.entries.size)
@@ -317,14 +348,53 @@ fn Tree.overlapping(self, path: [Name]) -> List<List<Name>> {
 
 fn Tree.add_point(edit self, at: [Name], take point: Point) {
   @points.put(at, point)
-  for size, name in at { @branches.get_or_insert(at[..size], Set()).add(name) }
+  for size, name in at {
+    invariant every step in 0..size { has_step(@branches, at[..step], at[step]) }
+    invariant every other, _ in old @points.entries {
+      every step in 0..other.size { has_step(@branches, other[..step], other[step]) }
+    }
+
+    invariant every folder, names in @branches {
+      not names.is_empty() and every next in names { is_on_way(@points.entries, folder, next) }
+    }
+
+    prove is_on_way(@points.entries, at[..size], name)
+    spec before = @branches
+    @branches.get_or_insert(at[..size], Set()).add(name)
+    prove has_step(@branches, at[..size], name)
+    prove every folder: List<Name> {
+      every next: Name {
+        if has_step(before, folder, next) { has_step(@branches, folder, next) }
+      }
+    }
+  }
 }
 
 pub fn Tree.remove_point(edit self, at: [Name]) {
   @points.remove(at)
   for size, name in reverse at {
+    invariant every other, _ in @points.entries {
+      every step in 0..other.size { has_step(@branches, other[..step], other[step]) }
+    }
+
+    invariant every folder, names in @branches {
+      not names.is_empty() and every next in names {
+        is_on_way(@points.entries, folder, next)
+          or (folder.size < size and at[..folder.size] == folder and at[folder.size] == next)
+      }
+    }
+
     child = at[..size + 1]
     if @points.entries.has(child) or @branches.has(child) { return }
+    prove every other, _ in @points.entries {
+      if size + 1 < other.size { has_step(@branches, other[..size + 1], other[size + 1]) }
+    }
+
+    prove every other, _ in @points.entries {
+      if size < other.size { other[..size + 1] != child }
+    }
+
+    prove not is_on_way(@points.entries, at[..size], name)
     edit names = @branches.get(at[..size]) else panic("each folder above a point is a branch")
     names.swap_remove(name)
     if names.is_empty() { @branches.swap_remove(at[..size]) }
