@@ -7,6 +7,10 @@ import ./points {
   Point, Points, deepest_point, escapes, form_after, has_point_under, leads_to_point, inside_mount,
   is_point, is_refused, last_form_stays, next_form, real_path, serving_stack,
 }
+import ./rings {
+  adds_alias, aliases_run_out, dead_end_makes_no_ring, has_no_ring, is_dead_end, keeps_away,
+  no_alias_no_ring, overlaps, target_of,
+}
 import ./stack { Entry, Item, Kind, Layer, LayerId, Marker, find, merge }
 
 pub type Tree {
@@ -14,6 +18,7 @@ pub type Tree {
   // For each folder that has a point somewhere under it, the names in it that lead to one.
   branches: Map<List<Name>, Set<Name>> = Map(),
 }
+  claim has_no_ring(@points.entries)
   // The branches have each step on the way to a point, and no others.
   claim every at, _ in @points.entries {
     every size in 0..at.size { has_step(@branches, at[..size], at[size]) }
@@ -56,6 +61,8 @@ pub fn Tree.new() -> Tree { Tree {} }
 pub fn Tree.parse(self, path: Str) -> List<Name> fails PathError {
   spec steps = path.parts('/')
 
+  claim never panics
+  claim terminates
   claim fails == is_refused(@points.entries, path)
   claim if fails :escapes(_) { escapes(@points.entries, path) }
   claim if fails :bad_name(_) { has_bad_step(steps) }
@@ -108,12 +115,16 @@ fn Tree.reaches_point(self, path: [Name]) -> Bool {
     if size == head.size { return true }
     :alias(target) = @points.entries[head[..size]] else return false
     head = target + head[size..]
+    prove hop < @points.entries.size by { aliases_run_out(@points.entries, path) }
   }
 
   aliases_loop()
 }
 
 pub fn Tree.locate(self, start: [Name]) -> Place {
+  claim never panics
+  claim terminates
+
   // Wherever the aliases lead, the mount that serves the path has no deeper point on the way.
   claim result.stack.is_empty()
     or (@points.entries.get(result.point) is some(:mount(stack)) and identical(stack, result.stack))
@@ -131,6 +142,7 @@ pub fn Tree.locate(self, start: [Name]) -> Place {
 
   // Each alias on the way is replaced by its target, until none is left.
   claim result.point + result.inside == real_path(@points.entries, start)
+  claim next_form(@points.entries, result.point + result.inside) is none
   claim identical(result.stack, serving_stack(@points.entries, start))
   claim result.inside == inside_mount(@points.entries, start)
 
@@ -161,12 +173,17 @@ pub fn Tree.locate(self, start: [Name]) -> Place {
       :mount(stack) => return Place { point: path[..size], stack, inside: path[size..], branches }
       :alias(target) => path = target + path[size..]
     }
+
+    prove hop < @points.entries.size by { aliases_run_out(@points.entries, start) }
   }
 
   aliases_loop()
 }
 
 fn aliases_loop() -> never {
+  // No lookup gets here.
+  proved require false
+
   panic("no lookup follows an alias twice, since would_loop refuses those")
 }
 
@@ -283,7 +300,9 @@ pub fn Tree.find_layer(self, id: LayerId) -> (List<Name>, Size)? {
 
 pub fn Tree.add_layer(edit self, at: [Name], level: Size, take layer: Layer) {
   if not @points.entries.has(at) { @add_point(at, :mount([])) }
+  spec before = @points.entries
   @stack_at(at).insert(level, layer)
+  proof no_alias_no_ring(before, @points.entries)
 }
 
 // Adds or removes a layer's marker on a path. Returns false if the layer doesn't serve that path.
@@ -292,6 +311,7 @@ pub fn Tree.set_marker(edit self, id: LayerId, path: [Name], is_hidden: Bool) ->
   level = stack.find_where(layer => layer.id == id) else return false
   edit markers = @stack_at(point)[level].markers
   if is_hidden { markers.put(inside, Marker {}) } else { markers.remove(inside) }
+  proof no_alias_no_ring(old @points.entries, @points.entries)
   true
 }
 
@@ -299,6 +319,7 @@ pub fn Tree.set_marker(edit self, id: LayerId, path: [Name], is_hidden: Bool) ->
 pub fn Tree.remove_layer(edit self, at: [Name], level: Size) {
   edit stack = @stack_at(at)
   _ = stack.remove(level)
+  proof no_alias_no_ring(old @points.entries, @points.entries)
   if stack.is_empty() { @remove_point(at) }
 }
 
@@ -309,6 +330,8 @@ fn Tree.stack_at(self, at: [Name]) -> edit List<Layer> {
 
 // Adds an alias, unless it could lead back to itself.
 pub fn Tree.add_alias(edit self, at: [Name], target: [Name]) -> Bool {
+  proved require not @points.entries.has(at)
+
   if @would_loop(at, target) { return false }
   @add_point(at, :alias(target))
   true
@@ -320,24 +343,79 @@ pub fn Tree.is_alias(self, at: [Name]) -> Bool { @points.get(at) is some(:alias(
 // That covers a lookup that never ends, and a folder inside itself, whose items would have endless
 // names. It gives no credit to a mount that breaks the ring, since that may be unmounted.
 fn Tree.would_loop(self, at: [Name], target: [Name]) -> Bool {
+  claim result or any reached: Set<List<Name>> { is_dead_end(@points.entries, at, target, reached) }
+
   var waiting: List<List<Name>> = [target], seen = Set<List<Name>>()
   while waiting.pop() is some(path) {
+    invariant waiting.has(target) or keeps_away(@points.entries, target, at, seen)
+    invariant every alias in seen {
+      target_of(@points.entries, alias) is some(next)
+        and (waiting.has(next) or keeps_away(@points.entries, next, at, seen))
+    }
+
     if path.starts_with(at) or at.starts_with(path) { return true }
-    for other in @overlapping(path) {
+    spec seen_before = seen
+    spec waiting_before = waiting
+    others = @overlapping(path)
+    for done, other in others {
+      invariant every alias in seen_before { seen.has(alias) }
+      invariant every next in waiting_before { waiting.has(next) }
+      invariant every alias in seen {
+        seen_before.has(alias)
+          or (target_of(@points.entries, alias) is some(next) and waiting.has(next))
+      }
+
+      invariant every alias in others[..done] {
+        target_of(@points.entries, alias) is none or seen.has(alias)
+      }
+
       if @points.get(other) is some(:alias(next)) and seen.add(other) { waiting.push(next) }
     }
+
+    prove keeps_away(@points.entries, path, at, seen)
   }
 
+  prove is_dead_end(@points.entries, at, target, seen)
   false
 }
 
 // Returns the folders on the way to a path, the path itself, and the branches and points under it.
 fn Tree.overlapping(self, path: [Name]) -> List<List<Name>> {
+  claim every at, _ in @points.entries {
+    if overlaps(path, at) { result.has(at) }
+  }
+
   var found = List.filled_by(path.size, size => copy path[..size])
   var waiting: List<List<Name>> = [path]
+  prove every at, _ in @points.entries {
+    if overlaps(path, at) {
+      if at.size < path.size { found[at.size] == at } else { waiting[0].is_prefix_of(at) }
+    }
+  }
+
   while waiting.pop() is some(folder) {
+    invariant every at, _ in @points.entries {
+      if overlaps(path, at) {
+        found.has(at) or any above in waiting { above.is_prefix_of(at) }
+      }
+    }
+
+    spec waiting_before = waiting
     if @branches.get(folder) is some(names) {
-      for name in names { waiting.push(folder + [name]) }
+      for name in names {
+        invariant every above in waiting_before { waiting.has(above) }
+        invariant every done in names { _rest.has(done) or waiting.has(folder + [done]) }
+
+        waiting.push(folder + [name])
+      }
+    }
+
+    prove every at, _ in @points.entries {
+      if folder.is_prefix_of(at) and folder.size < at.size {
+        has_step(@branches, at[..folder.size], at[folder.size])
+          and waiting.has(folder + [at[folder.size]])
+          and (folder + [at[folder.size]]).is_prefix_of(at)
+      }
     }
 
     found.push(folder)
@@ -347,7 +425,26 @@ fn Tree.overlapping(self, path: [Name]) -> List<List<Name>> {
 }
 
 fn Tree.add_point(edit self, at: [Name], take point: Point) {
+  proved require not @points.entries.has(at)
+  proved require if point is :alias(target) {
+    any reached: Set<List<Name>> { is_dead_end(@points.entries, at, target, reached) }
+  }
+
+  spec added = point
   @points.put(at, point)
+  proof if added is :alias(target) {
+    prove adds_alias(old @points.entries, @points.entries, at, target)
+    prove every reached: Set<List<Name>> {
+      if is_dead_end(old @points.entries, at, target, reached) { has_no_ring(@points.entries) }
+    } by {
+      dead_end_makes_no_ring(old @points.entries, @points.entries, at, target, reached)
+    }
+  } else {
+    no_alias_no_ring(old @points.entries, @points.entries)
+  }
+
+  prove has_no_ring(@points.entries)
+
   for size, name in at {
     invariant every step in 0..size { has_step(@branches, at[..step], at[step]) }
     invariant every other, _ in old @points.entries {
@@ -372,6 +469,7 @@ fn Tree.add_point(edit self, at: [Name], take point: Point) {
 
 pub fn Tree.remove_point(edit self, at: [Name]) {
   @points.remove(at)
+  proof no_alias_no_ring(old @points.entries, @points.entries)
   for size, name in reverse at {
     invariant every other, _ in @points.entries {
       every step in 0..other.size { has_step(@branches, other[..step], other[step]) }
