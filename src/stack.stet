@@ -47,11 +47,17 @@ pub fn Layer.item(self, path: [Name], kind: Kind) -> Item {
   Item { store: @store, path: @inner_path(path), kind, layer: @id }
 }
 
-spec fn Layer.provides(self, item: Item, path: [Name]) -> Bool {
+pub spec fn Layer.provides(self, item: Item, path: [Name]) -> Bool {
   item.layer == @id and item.store == @store and item.path == (@root + path).join("/")
 }
 
 fn Layer.kind_at<E>(self, path: [Name], kind_of: fn(Str, Str) -> Kind? fails E) -> Kind? fails E {
+  claim every inner: Text {
+    if succeeds and inner == (@root + path).join("/") and kind_of(@store, inner) returns kind {
+      result == kind
+    }
+  }
+
   kind_of(@store, @inner_path(path))
 }
 
@@ -69,6 +75,18 @@ fn Layer.hides(self, path: [Name]) -> Bool {
 // Whether the layer has a file where the path needs a folder.
 fn Layer.has_file_on_way<E>(self, path: [Name], kind_of: fn(Str, Str) -> Kind? fails E) -> Bool
     fails E {
+  claim if succeeds and result {
+    any size in 0..path.size { @kind_at(path[..size], kind_of) returns some(:file) }
+  }
+
+  claim every size in 0..path.size {
+    if succeeds
+        and @kind_at(path[..size], kind_of) returns some(:file)
+        and (every above in 0..size { @kind_at(path[..above], kind_of) returns some(_) }) {
+      result
+    }
+  }
+
   for size in 0..path.size {
     kind = @kind_at(path[..size], kind_of) else return false
     if kind == :file { return true }
@@ -90,14 +108,44 @@ fn Layer.can_make_way<E>(self, path: [Name], kind_of: fn(Str, Str) -> Kind? fail
   true
 }
 
+// Whether an item is a layer's copy of a path, with no copy, marker or file in the way above it.
+pub spec fn shows<E>(
+  stack: [Layer],
+  path: [Name],
+  item: Item,
+  kind_of: fn(Str, Str) -> Kind? fails E,
+) -> Bool {
+  any level, layer in stack {
+    layer.provides(item, path)
+      and layer.kind_at(path, kind_of) returns some(kind)
+      and kind == item.kind
+      and every upper in stack[..level] {
+        upper.kind_at(path, kind_of) returns none
+          and not upper.is_marked(path)
+          and upper.has_file_on_way(path, kind_of) returns false
+      }
+  }
+}
+
 // Returns the highest copy of a path, unless a layer above that conceals it. A file conceals a
 // lower folder of the same name, with all that's in it, just as a marker does.
 pub fn find<E>(stack: [Layer], path: [Name], kind_of: fn(Str, Str) -> Kind? fails E) -> Item?
     fails E {
-  // What's found exists, under the root of one of the layers.
+  // What's found is under the root of one of the layers. This claim doesn't call kind_of, so that
+  // it also covers one that reads a disk.
   claim if succeeds and result is some(item) {
-    (any layer in stack { layer.provides(item, path) })
-      and if kind_of(item.store, item.path) returns kind { kind == item.kind }
+    any layer in stack { layer.provides(item, path) }
+  }
+
+  // What's found exists.
+  claim if succeeds and result is some(item) {
+    if kind_of(item.store, item.path) returns kind { kind == item.kind }
+  }
+
+  // It finds the item that shows, and nothing if none does.
+  claim if succeeds and result is some(item) { shows(stack, path, item, kind_of) }
+  claim every item: Item {
+    if succeeds and shows(stack, path, item, kind_of) { result == item }
   }
 
   // Nothing shows from beneath a copy or a marker.
@@ -122,17 +170,50 @@ pub fn find<E>(stack: [Layer], path: [Name], kind_of: fn(Str, Str) -> Kind? fail
     }
   }
 
-  for level, layer in stack {
-    if layer.kind_at(path, kind_of) is some(kind) {
-      // This asks several questions of each layer, so it's left until something is found.
-      if stack[..level].any(upper => upper.has_file_on_way(path, kind_of)) { return none }
-      return layer.item(path, kind)
-    }
+  (level, kind) = try highest_copy(stack, path, kind_of)
 
+  // This asks several questions of each layer, so it's left until something is found.
+  if any_file_on_way(stack[..level], path, kind_of) { return none }
+  stack[level].item(path, kind)
+}
+
+// Returns the level and kind of a path's highest copy, unless there's a marker above it.
+fn highest_copy<E>(
+  stack: [Layer],
+  path: [Name],
+  kind_of: fn(Str, Str) -> Kind? fails E,
+) -> (Size, Kind)? fails E {
+  claim if succeeds and result is some((level, _)) { level < stack.size }
+  claim if succeeds and result is some((level, kind)) {
+    level < stack.size
+      and stack[level].kind_at(path, kind_of) returns some(stored)
+      and stored == kind
+      and every upper in stack[..level] {
+        upper.kind_at(path, kind_of) returns none and not upper.is_marked(path)
+      }
+  }
+
+  claim every level, layer in stack {
+    if succeeds and result is none and layer.kind_at(path, kind_of) returns some(_) {
+      any upper in stack[..level] { upper.is_marked(path) }
+    }
+  }
+
+  for level, layer in stack {
+    if layer.kind_at(path, kind_of) is some(kind) { return (level, kind) }
     if layer.hides(path) { return none }
   }
 
   none
+}
+
+fn any_file_on_way<E>(layers: [Layer], path: [Name], kind_of: fn(Str, Str) -> Kind? fails E) -> Bool
+    fails E {
+  claim if succeeds {
+    result != every layer in layers { layer.has_file_on_way(path, kind_of) returns false }
+  }
+
+  layers.any(layer => layer.has_file_on_way(path, kind_of))
 }
 
 // Returns the names that find would find in a folder. It asks each layer for one listing, and asks
