@@ -11,7 +11,7 @@ pub module
 import ./src/paths { parse_downward, virtual_text }
 import ./src/points { is_refused }
 import ./src/stack { Layer }
-import ./src/tree { Tree }
+import ./src/tree { Place, Tree }
 
 pub type Access = stack.Access
 pub type Destination = stack.Destination
@@ -111,7 +111,23 @@ pub fn Table.resolve<E>(self, path: Str, kind_of: fn(Str, Str) -> Kind? fails E)
     fails PathError | E {
   claim (fails PathError) == @refuses(path)
 
-  @tree.locate(@tree.parse(path)).item(kind_of)
+  // Whatever kind_of does, the item is under the root of a layer of the mount that serves the path.
+  claim if succeeds and result is some(item) {
+    any place: Place {
+      @tree.leads_to(path, place)
+        and any layer in place.stack { layer.provides(item, place.inside) }
+    }
+  }
+
+  // It's the item that shows there, and none if none does.
+  claim every item: Item {
+    if succeeds {
+      (result == item)
+        == any place: Place { @tree.leads_to(path, place) and place.shows(item, kind_of) }
+    }
+  }
+
+  @tree.place_of(path).item(kind_of)
 }
 
 // Returns where to write a file, or create a folder, so that the path then resolves to it. That's
@@ -124,7 +140,7 @@ pub fn Table.resolve_write<E>(
 ) -> Destination fails PathError | WriteError | E {
   claim (fails PathError) == @refuses(path)
 
-  place = @tree.locate(@tree.parse(path))
+  place = @tree.place_of(path)
   if kind == :file and not place.branches.is_empty() { fail WriteError.folder_in_way }
   stack.destination(place.stack, place.inside, kind, kind_of)
 }
@@ -135,7 +151,7 @@ pub fn Table.kind_at<E>(self, path: Str, kind_of: fn(Str, Str) -> Kind? fails E)
     fails PathError | E {
   claim (fails PathError) == @refuses(path)
 
-  @tree.locate(@tree.parse(path)).kind(kind_of)
+  @tree.place_of(path).kind(kind_of)
 }
 
 // Returns what's visible in a virtual folder, sorted by the bytes of its names, or none if the path

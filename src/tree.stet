@@ -121,7 +121,35 @@ fn Tree.reaches_point(self, path: [Name]) -> Bool {
   aliases_loop()
 }
 
+// Whether the text of a path leads to a place, once its "." and ".." and its aliases are followed.
+pub spec fn Tree.leads_to(self, path: Str, place: Place) -> Bool {
+  any names: List<Name> {
+    names == walked(path.parts('/'))
+      and identical(place.stack, serving_stack(@points.entries, names))
+      and place.inside == inside_mount(@points.entries, names)
+      and place.branches.is_empty() != leads_to_point(@points.entries, names)
+  }
+}
+
+// Returns where the text of a path leads.
+pub fn Tree.place_of(self, path: Str) -> Place fails PathError {
+  claim fails == is_refused(@points.entries, path)
+  claim if succeeds { @leads_to(path, result) }
+
+  // No other place fits.
+  claim every other: Place {
+    if succeeds and @leads_to(path, other) {
+      identical(other.stack, result.stack)
+        and other.inside == result.inside
+        and other.branches.is_empty() == result.branches.is_empty()
+    }
+  }
+
+  @locate(@parse(path))
+}
+
 pub fn Tree.locate(self, start: [Name]) -> Place {
+  from self
   claim never panics
   claim terminates
 
@@ -187,8 +215,21 @@ fn aliases_loop() -> never {
   panic("no lookup follows an alias twice, since would_loop refuses those")
 }
 
+// Whether the mount's layers show an item here, and no deeper point makes a folder of it.
+pub spec fn Place.shows<E>(self, item: Item, kind_of: fn(Str, Str) -> Kind? fails E) -> Bool {
+  stack.shows(@stack, @inside, item, kind_of) and (@branches.is_empty() or item.kind == :folder)
+}
+
 // Returns the stored item that shows at this place.
 pub fn Place.item<E>(self, kind_of: fn(Str, Str) -> Kind? fails E) -> Item? fails E {
+  claim if succeeds and result is some(item) {
+    any layer in @stack { layer.provides(item, @inside) }
+  }
+
+  claim every item: Item {
+    if succeeds { (result == item) == @shows(item, kind_of) }
+  }
+
   item = try find(@stack, @inside, kind_of)
   if not @branches.is_empty() and item.kind == :file { none } else { item }
 }
