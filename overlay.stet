@@ -8,7 +8,7 @@
 
 pub module
 
-import ./src/paths { parse_downward, virtual_text }
+import ./src/paths { parse_downward, virtual_text, walked }
 import ./src/points { is_refused }
 import ./src/stack { Layer }
 import ./src/tree { Place, Tree }
@@ -176,6 +176,18 @@ pub fn Table.names_of<E>(
   path: Str,
   kind_of: fn(Str, Str) -> Kind? fails E,
 ) -> List<Text> fails PathError | E {
+  // Every name resolves forward to that same item.
+  claim if succeeds {
+    every name in result {
+      not @refuses(name)
+        and if @resolve(name, kind_of) returns found {
+          found is some(item)
+            and item.store == store
+            and item.path == walked(path.parts('/')).join("/")
+        }
+    }
+  }
+
   inner = paths.parse(path, _ => false)
   @tree.names_of(store, inner, kind_of).map(name => virtual_text(name)).sorted()
 }

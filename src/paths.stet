@@ -37,6 +37,8 @@ pub spec fn has_bad_step(steps: [[u8]]) -> Bool {
 
 // Whether one of the steps is a ".." that's taken in this folder.
 pub spec fn steps_out_of(steps: [[u8]], folder: [[u8]]) -> Bool {
+  claim if result { steps.has("..") }
+
   step = steps.last() else return false
   before = steps[..steps.size - 1]
   (step == ".." and walked(before) == folder) or steps_out_of(before, folder)
@@ -109,7 +111,30 @@ pub fn parse_downward(path: Str) -> List<Name> fails PathError { parse(path, _ =
 pub fn inner_text(names: [Name]) -> Text { names.join("/") }
 
 // Writes a path in the virtual tree, such as "/a/b".
-pub fn virtual_text(names: [Name]) -> Text { "/{inner_text(names)}" }
+pub fn virtual_text(names: [Name]) -> Text {
+  claim spells(result, names) by { joined_names_read_back(names) }
+
+  "/{inner_text(names)}"
+}
+
+// Whether a text leads to these names, and has nothing that could be refused.
+pub spec fn spells(path: [u8], names: [Name]) -> Bool {
+  steps = path.parts('/')
+  names == walked(steps) and not has_bad_step(steps) and not steps.has("..")
+}
+
+proof fn joined_names_read_back(names: [Name]) {
+  require every name in names { is_name(name) }
+  claim spells("/" + names.join("/"), names)
+
+  if names.size <= 1 {
+    parts_join("", '/', names.join("/"))
+  } else {
+    before = names[..names.size - 1]
+    joined_names_read_back(before)
+    parts_join("/" + before.join("/"), '/', names[names.size - 1])
+  }
+}
 
 // Whether one path inside a store is somewhere under another.
 pub fn is_under(path: Str, folder: Str) -> Bool {
