@@ -8,9 +8,9 @@
 
 pub module
 
-import ./src/paths { parse_downward, virtual_text, walked }
+import ./src/paths { Name, parse_downward, virtual_text, walked }
 import ./src/points { is_refused }
-import ./src/stack { Layer }
+import ./src/stack { Layer, is_in_write_layer, is_read_only, meets_file }
 import ./src/tree { Place, Tree }
 
 pub type Access = stack.Access
@@ -139,6 +139,36 @@ pub fn Table.resolve_write<E>(
   kind: Kind = :file,
 ) -> Destination fails PathError | WriteError | E {
   claim (fails PathError) == @refuses(path)
+
+  // Whatever kind_of does, a write goes to the mount that serves the path, and no file is put on
+  // the way to a deeper one.
+  claim if succeeds {
+    any place: Place {
+      @tree.leads_to(path, place)
+        and is_in_write_layer(place.stack, place.inside, result)
+        and (kind == :folder or place.branches.is_empty())
+    }
+  }
+
+  claim if fails :not_mounted {
+    any place: Place { @tree.leads_to(path, place) and place.stack.is_empty() }
+  }
+
+  claim if fails :read_only {
+    any place: Place { @tree.leads_to(path, place) and is_read_only(place.stack) }
+  }
+
+  // It reports what the path reads as now, and never turns a file into a folder or the reverse.
+  claim if succeeds and @resolve(path, kind_of) returns found { result.current == found }
+  claim if succeeds and result.current is some(item) { item.kind == kind }
+  claim if succeeds and kind_of(result.store, result.path) returns some(stored) { stored == kind }
+
+  // The store has no file where a folder would have to be made, even above the layer's root.
+  claim if succeeds {
+    any inner: List<Name> {
+      result.path == inner.join("/") and not meets_file(result.store, inner, kind_of)
+    }
+  }
 
   place = @tree.place_of(path)
   if kind == :file and not place.branches.is_empty() { fail WriteError.folder_in_way }

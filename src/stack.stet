@@ -95,13 +95,31 @@ fn Layer.has_file_on_way<E>(self, path: [Name], kind_of: fn(Str, Str) -> Kind? f
   false
 }
 
-// Whether the store could make the folders that lead to a path. Unlike a read, that also depends on
-// what's above the layer's root.
-fn Layer.can_make_way<E>(self, path: [Name], kind_of: fn(Str, Str) -> Kind? fails E) -> Bool
+fn stored_kind<E>(store: Str, inner: [Name], kind_of: fn(Str, Str) -> Kind? fails E) -> Kind?
     fails E {
-  inner = @root + path
+  kind_of(store, inner_text(inner))
+}
+
+// Whether a walk from the top of a store toward a path meets a file before it gets there.
+pub spec fn meets_file<E>(
+  store: Str,
+  inner: [Name],
+  kind_of: fn(Str, Str) -> Kind? fails E,
+) -> Bool {
+  any size in 0..inner.size {
+    stored_kind(store, inner[..size], kind_of) returns some(:file)
+      and every above in 0..size { stored_kind(store, inner[..above], kind_of) returns some(_) }
+  }
+}
+
+// Whether a store could make the folders that lead to a path. Unlike a read, that also depends on
+// what's above a layer's root.
+fn can_make_way<E>(store: Str, inner: [Name], kind_of: fn(Str, Str) -> Kind? fails E) -> Bool
+    fails E {
+  claim if succeeds and result { not meets_file(store, inner, kind_of) }
+
   for size in 0..inner.size {
-    kind = kind_of(@store, inner_text(inner[..size])) else return true
+    kind = stored_kind(store, inner[..size], kind_of) else return true
     if kind == :file { return false }
   }
 
@@ -246,6 +264,21 @@ pub fn merge<E>(
   merged
 }
 
+// Whether a destination is the path's place under the root of the highest writable layer.
+pub spec fn is_in_write_layer(stack: [Layer], path: [Name], target: Destination) -> Bool {
+  any level, layer in stack {
+    layer.access == :writable
+      and (every upper in stack[..level] { upper.access == :read_only })
+      and target.layer == layer.id
+      and target.store == layer.store
+      and target.path == (layer.root + path).join("/")
+  }
+}
+
+pub spec fn is_read_only(stack: [Layer]) -> Bool {
+  not stack.is_empty() and every layer in stack { layer.access == :read_only }
+}
+
 // Returns the path's place in the highest writable layer, as long as what's written there would
 // show, and wouldn't conceal something of the other kind.
 pub fn destination<E>(
@@ -254,13 +287,25 @@ pub fn destination<E>(
   kind: Kind,
   kind_of: fn(Str, Str) -> Kind? fails E,
 ) -> Destination fails WriteError | E {
-  // A write only goes to a writable layer, and under its root.
+  claim if succeeds { is_in_write_layer(stack, path, result) }
+  claim (fails :not_mounted) == stack.is_empty()
+  claim (fails :read_only) == is_read_only(stack)
+
+  // It's never sent to a stored item of the other kind.
+  claim if succeeds and kind_of(result.store, result.path) returns some(stored) { stored == kind }
+
+  claim every item: Item {
+    if succeeds {
+      (result.current == item) == shows(stack, path, item, kind_of)
+    }
+  }
+
+  claim if succeeds and result.current is some(item) { item.kind == kind }
+
+  // The store has no file where a folder would have to be made, even above the layer's root.
   claim if succeeds {
-    any layer in stack {
-      layer.access == :writable
-        and result.layer == layer.id
-        and result.store == layer.store
-        and result.path == (layer.root + path).join("/")
+    any inner: List<Name> {
+      result.path == inner.join("/") and not meets_file(result.store, inner, kind_of)
     }
   }
 
@@ -272,7 +317,8 @@ pub fn destination<E>(
     fail if kind == :file { :folder_in_way } else { :file_in_way }
   }
 
-  if shows_file_on_way(stack, path, kind_of) or not layer.can_make_way(path, kind_of) {
+  if shows_file_on_way(stack, path, kind_of)
+      or not can_make_way(layer.store, layer.root + path, kind_of) {
     fail :file_in_way
   }
 
