@@ -76,16 +76,6 @@ proof fn no_alias_twice(points: Points, path: [Name], earlier: Int, later: Int) 
   } by {
     hop_may_lead(points, path, earlier + at)
   }
-
-  prove is_ring(points, ring)
-  is_no_ring(points, ring)
-}
-
-proof fn is_no_ring(points: Points, ring: [List<Name>]) {
-  require has_no_ring(points), ring.size <= Size.max_items(), every at in ring { points.has(at) }
-  claim not is_ring(points, ring)
-
-  unfold has_no_ring(points)
 }
 
 // Only a new alias can make a ring.
@@ -96,12 +86,6 @@ pub proof fn no_alias_no_ring(before: Points, after: Points) {
   }
 
   claim has_no_ring(after)
-
-  unfold has_no_ring(before)
-  unfold has_no_ring(after)
-  prove every ring: List<List<Name>> {
-    if is_ring(after, ring) { is_ring(before, ring) }
-  }
 }
 
 // Whether a target doesn't overlap a path, and every alias that it does overlap is in a set.
@@ -142,8 +126,6 @@ pub proof fn dead_end_makes_no_ring(
   prove every ring: List<List<Name>> { not is_ring(after, ring) } by {
     dead_end_is_in_no_ring(before, after, at, target, reached, ring)
   }
-
-  unfold has_no_ring(after)
 }
 
 pub spec fn adds_alias(before: Points, after: Points, at: [Name], target: [Name]) -> Bool {
@@ -185,9 +167,5 @@ proof fn dead_end_is_in_no_ring(
     }
 
     prove is_ring(before, trapped)
-    is_no_ring(before, trapped)
-  } else {
-    prove is_ring(before, ring)
-    is_no_ring(before, ring)
   }
 }

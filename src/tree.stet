@@ -360,7 +360,6 @@ pub fn Tree.set_marker(edit self, id: LayerId, path: [Name], is_hidden: Bool) ->
 pub fn Tree.remove_layer(edit self, at: [Name], level: Size) {
   edit stack = @stack_at(at)
   _ = stack.remove(level)
-  proof no_alias_no_ring(old @points.entries, @points.entries)
   if stack.is_empty() { @remove_point(at) }
 }
 
@@ -474,14 +473,11 @@ fn Tree.add_point(edit self, at: [Name], take point: Point) {
   spec added = point
   @points.put(at, point)
   proof if added is :alias(target) {
-    prove adds_alias(old @points.entries, @points.entries, at, target)
     prove every reached: Set<List<Name>> {
       if is_dead_end(old @points.entries, at, target, reached) { has_no_ring(@points.entries) }
     } by {
       dead_end_makes_no_ring(old @points.entries, @points.entries, at, target, reached)
     }
-  } else {
-    no_alias_no_ring(old @points.entries, @points.entries)
   }
 
   prove has_no_ring(@points.entries)
