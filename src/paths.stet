@@ -51,6 +51,7 @@ proof fn step_out_counts(steps: [[u8]], at: Int) {
   if at < steps.size - 1 { step_out_counts(steps[..steps.size - 1], at) }
 }
 
+// A path ends inside each folder that it passes through, unless it takes a ".." in that very one.
 pub proof fn stays_inside(steps: [[u8]], at: Int) {
   require 0 <= at <= steps.size
   claim steps_out_of(steps, walked(steps[..at])) or walked(steps[..at]).is_prefix_of(walked(steps))

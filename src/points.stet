@@ -77,6 +77,7 @@ pub spec fn is_refused(points: Points, path: Str) -> Bool {
   escapes(points, path) or has_bad_step(path.parts('/'))
 }
 
+// Once there's no alias left to follow, more hops change nothing.
 pub proof fn last_form_stays(points: Points, path: [Name], hops: Int, limit: Int) {
   require 0 <= hops, next_form(points, form_after(points, path, hops)) is none
   claim every later in hops..=limit {

@@ -63,6 +63,7 @@ proof fn hop_may_lead(points: Points, path: [Name], hop: Int) {
   claim may_lead(points, point_at(points, path, hop), point_at(points, path, hop + 1))
 }
 
+// If a lookup met one alias twice, those that it followed in between would be a ring.
 proof fn no_alias_twice(points: Points, path: [Name], earlier: Int, later: Int) {
   require has_no_ring(points), 0 <= earlier < later <= points.size
   require every hop in earlier..later { follows_alias(points, path, hop) }
@@ -112,6 +113,7 @@ pub spec fn is_dead_end(
   }
 }
 
+// A ring through a new alias would have to leave its dead end to get back to it.
 pub proof fn dead_end_makes_no_ring(
   before: Points,
   after: Points,
@@ -128,7 +130,7 @@ pub proof fn dead_end_makes_no_ring(
   }
 }
 
-pub spec fn adds_alias(before: Points, after: Points, at: [Name], target: [Name]) -> Bool {
+spec fn adds_alias(before: Points, after: Points, at: [Name], target: [Name]) -> Bool {
   target_of(after, at) == target and every other, _ in after {
     other == at or target_of(after, other) == target_of(before, other)
   }

@@ -97,6 +97,10 @@ fn Layer.has_file_on_way<E>(self, path: [Name], kind_of: fn(Str, Str) -> Kind? f
 
 fn stored_kind<E>(store: Str, inner: [Name], kind_of: fn(Str, Str) -> Kind? fails E) -> Kind?
     fails E {
+  claim every path: Text {
+    if succeeds and path == inner.join("/") and kind_of(store, path) returns kind { result == kind }
+  }
+
   kind_of(store, inner_text(inner))
 }
 

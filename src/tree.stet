@@ -4,12 +4,12 @@
 import ./path_map { PathMap }
 import ./paths { Name, PathError, has_bad_step, inner_text, parse, stays_inside, walked }
 import ./points {
-  Point, Points, deepest_point, escapes, form_after, has_point_under, leads_to_point, inside_mount,
-  is_point, is_refused, last_form_stays, next_form, real_path, serving_stack,
+  Point, Points, deepest_point, escapes, form_after, has_point_under, inside_mount, is_point,
+  is_refused, last_form_stays, leads_to_point, next_form, real_path, serving_stack,
 }
 import ./rings {
-  adds_alias, aliases_run_out, dead_end_makes_no_ring, has_no_ring, is_dead_end, keeps_away,
-  no_alias_no_ring, overlaps, target_of,
+  aliases_run_out, dead_end_makes_no_ring, has_no_ring, is_dead_end, keeps_away, no_alias_no_ring,
+  overlaps, target_of,
 }
 import ./stack { Entry, Item, Kind, Layer, LayerId, Marker, find, merge }
 
@@ -18,6 +18,7 @@ pub type Tree {
   // For each folder that has a point somewhere under it, the names in it that lead to one.
   branches: Map<List<Name>, Set<Name>> = Map(),
 }
+  // No aliases lead round in a ring, so every lookup ends.
   claim has_no_ring(@points.entries)
   // The branches have each step on the way to a point, and no others.
   claim every at, _ in @points.entries {
@@ -84,11 +85,22 @@ pub fn Tree.parse(self, path: Str) -> List<Name> fails PathError {
     stays_inside(steps, at)
   }
 
-  parse(path, names => @reaches_point(names))
+  names = parse(path, folder => @reaches_point(folder))
+
+  // Without this step, the proof that nothing escapes needs a long search.
+  prove every folder: List<Name> {
+    if paths.steps_out_of(steps, folder) {
+      not @reaches_point(folder) and not is_point(@points.entries, folder)
+    }
+  }
+
+  names
 }
 
 // Whether a path is itself a point, either as it's written or after following some aliases.
 fn Tree.reaches_point(self, path: [Name]) -> Bool {
+  claim never panics
+  claim terminates
   claim result == is_point(@points.entries, path)
 
   // This runs for each parent step, so copying the whole path would make a long one take quadratic
@@ -174,6 +186,7 @@ pub fn Tree.locate(self, start: [Name]) -> Place {
   claim identical(result.stack, serving_stack(@points.entries, start))
   claim result.inside == inside_mount(@points.entries, start)
 
+  // It has branches just if a mount or an alias is somewhere under it.
   claim result.branches.is_empty() != leads_to_point(@points.entries, start)
 
   var path = copy start, branches = List<List<Name>>()

@@ -55,7 +55,11 @@ fn main() {
     () => table.resolve(long, kind_of)?.path.size else 0,
   )
   timed("a write to that path", 400_005, () => {
-    table.resolve_write(long, (_, path) => if path.size < 20 { :folder } else { none }).path.size
+    table.resolve_write(long, (store, path) => if path.size < 20 {
+      kind_of(store, path)
+    } else {
+      none
+    }).path.size
   })
 
   var stacked = Table()
