@@ -62,28 +62,46 @@ To delete a file, remove the writable layer's copy, if it has one, and `hide` th
   `kind_of` accept only the exact one, or another spelling will get past a marker or a deeper mount.
 
 ## What's proved
-These are proved of paths that have been split into names, for any `kind_of` that has no effects.
-Splitting the text, writing a virtual path back out, and the calls that change the table are only tested.
-- If the deepest mount or alias on a path is a mount, that mount serves it. If it's an alias, the
-  mount that's reached has nothing deeper on the way. Which path an alias leads to is only tested.
-- What's read exists, and is at that same path under the root of one of the mount's layers.
-- Nothing shows from beneath a higher copy or a marker. A copy is picked from its mount's layers
-  unless a higher one has a copy, a marker or a file in the way, so a marker never affects its own
-  layer or those above. Spotting a file in the way is only tested, and so is the rule that a path
-  which leads to a deeper mount is a folder.
-- A write only goes to one of the mount's writable layers, under its root.
+These are proved of the calls that you make, for any table and any text of a path. They go by the
+mounts, aliases and markers that the table holds. That `mount`, `alias`, `hide` and their opposites
+record just what you asked for is only tested.
+
+Whatever your `kind_of` does, even if it reads a disk:
+- A `..` that steps out of a mount, an alias or the top is refused, including out of a mount that's
+  reached through an alias. So a path that enters one ends inside it. `resolve`, `resolve_write`,
+  `kind_at`, `list`, `hide` and `unhide` give a `PathError` for that, a backslash or a NUL, and for
+  nothing else.
+- The deepest mount or alias on a path wins. An alias leads to its target followed by the rest of the
+  path, and so on until no alias is left.
+- Following aliases always ends, and never panics, whatever changes the table has been through.
+- What `resolve` returns is at that same path, under the root of one of the winning mount's layers.
+- What `resolve_write` returns is at that same path, under the root of that mount's highest writable
+  layer. It never puts a file on the way to a mount or an alias, and only says `not_mounted` or
+  `read_only` if that's so.
+
+For a `kind_of` that has no effects, and so always gives the same answers:
+- `resolve` returns a layer's copy exactly when it exists and no higher layer has a copy, a marker or
+  a file in the way, unless it's a file on the way to a mount or an alias. So a marker never affects
+  its own layer or those above.
+- A write's `current` is what the path resolves to now. Neither that nor a stored item at the
+  destination is of the other kind, and the store has no file on the way there, even above the
+  layer's root. Spotting a file on the way relies on your reporting the folders above it.
+- No name from `names_of` is refused as a path, and if `resolve` answers for one, it gives that same
+  item. That no name is missed is only tested.
 
 ## What's checked on every call
-- A name in a path is never empty, `.` or `..`, and has no slash, backslash or NUL. So an inner path
-  can't climb out of its layer's root.
-- Each name from a reverse lookup is resolved forward, and kept only if it gives that item.
-- A write is refused unless the path would then resolve to it.
-- A lookup that followed more aliases than there are would panic, and not run forever.
+- A write is refused unless the path would then resolve to it. Working out what the store would then
+  hold is only tested.
 
 ## What's only tested
 Random tables are compared with a plain model, which shares no code with the package. That covers
-the rules above, and also that a `..` can't leave a mount, that a reverse lookup misses no name, that
-listings agree with reads, which writes are refused, and that aliases which could loop are refused.
+the rules above, with `..` anywhere in a path, and also these:
+- What each change does to the table, and that an alias is only refused if its path is taken or it
+  would close a ring.
+- A reverse lookup misses no name, and gives each once, in order.
+- What `kind_at` and `list` return, and that they agree with reads.
+- A valid write is accepted and read back, and any other is refused for exactly the model's reason.
+  That's also tried on small stacks whose layers overlap in one store.
 
 A lookup takes about a microsecond with 10,000 mounts and as many aliases, apart from your `kind_of`.
 `unmount`, `beneath` and `names_of` look through the whole table, the last once for each name it finds.
