@@ -90,7 +90,6 @@ pub fn parse(path: Str, is_boundary: fn([Name]) -> Bool) -> List<Name> fails Pat
     }
 
     prove part == steps[done]
-    prove not part.has('/')
     proof if part == ".." { step_out_counts(steps, done) }
     prove steps[..done + 1][..done] == steps[..done]
     spec done += 1

@@ -493,8 +493,6 @@ fn Tree.add_point(edit self, at: [Name], take point: Point) {
     }
   }
 
-  prove has_no_ring(@points.entries)
-
   for size, name in at {
     invariant every step in 0..size { has_step(@branches, at[..step], at[step]) }
     invariant every other, _ in old @points.entries {
@@ -505,7 +503,6 @@ fn Tree.add_point(edit self, at: [Name], take point: Point) {
       not names.is_empty() and every next in names { is_on_way(@points.entries, folder, next) }
     }
 
-    prove is_on_way(@points.entries, at[..size], name)
     spec before = @branches
     @branches.get_or_insert(at[..size], Set()).add(name)
     prove has_step(@branches, at[..size], name)
