@@ -90,6 +90,8 @@ For a `kind_of` that has no effects, and so always gives the same answers:
   item. That no name is missed is only tested.
 
 ## What's checked on every call
+- A name in a path is never empty, `.` or `..`, and has no slash, backslash or NUL. So an inner path
+  can't climb out of its layer's root.
 - A write is refused unless the path would then resolve to it. Working out what the store would then
   hold is only tested.
 
