@@ -1,3 +1,4 @@
+import file_details
 import system { FakeDisk, FakeStdout }
 
 with Fs, Disk, FileInfo, FileControl = FakeDisk.new()
@@ -14,4 +15,33 @@ test "the demo reads, hides, writes, lists and reverses" {
     "/skin has hero.txt, tree.txt",
     "the mod's hero is at /game/art/hero.txt and /skin/hero.txt",
   ]
+}
+
+// The mod and the player each have a link to the base game's art, which is hidden and read-only.
+fn linked_game(folders: Folders) -> Table {
+  folders.save("base", "art/spider.txt", "eight legs")
+  for store in ["mod", "player"] { folders.save(store, "readme.txt", "hello") }
+  file_details.make_symlink("../base/art", "stores/mod/peek")
+  file_details.make_symlink("../base/art", "stores/player/poke")
+
+  var table = Table()
+  table.mount("/", "base")
+  table.hide(table.mount("/", "mod"), "/art")
+  table.mount("/", "player", :writable)
+  table
+}
+
+test "a link in a store can't be used to read what's hidden" {
+  folders = Folders { top: "stores" }
+  table = linked_game(folders)
+  path = each("/peek", "/peek/spider.txt")
+  expect table.resolve(path, (store, inner) => folders.kind_of(store, inner)) is none
+}
+
+test "a link in a store can't be used to write to a read-only one" {
+  folders = Folders { top: "stores" }
+  table = linked_game(folders)
+  target = table.resolve_write("/poke/spider.txt", (store, inner) => folders.kind_of(store, inner))
+  expect folders.save(target.store, target.path, "no legs") fails io.Error { reason: :link, .. }
+  expect io.read_text("stores/base/art/spider.txt") == "eight legs"
 }
