@@ -56,8 +56,9 @@ To delete a file, remove the writable layer's copy, if it has one, and `hide` th
 ## What your stores have to do
 - `kind_of` has to report `:folder` for each folder that holds something, including the top, `""`.
   Some archives leave those out of their index. If it fails, the call fails in the same way.
-- Inner paths are relative to the store, as in `art/hero.png`, and never have a `..`. The table can't
-  see symbolic links, so don't follow one out of a store.
+- Inner paths are relative to the store, as in `art/hero.png`, and never have a `..`.
+- The table can't see symbolic links, so don't follow one at any name of a path, to read or to write.
+  Even one that stays in its store can get past a marker or a layer's root. `io.Folder` follows none.
 - Names are compared byte for byte. If a store ignores case or has other spellings of a name, have
   `kind_of` accept only the exact one, or another spelling will get past a marker or a deeper mount.
 

@@ -4,14 +4,14 @@
 import io
 import overlay { Entry, Kind, Table }
 
-type Folders { top: Path }
+// An io.Folder never follows a symbolic link. One could lead past a marker, out of a layer's root
+// or into a read-only store.
+type Folders { top: io.Folder }
 
-fn Folders.path(self, store: Str, inner: Str) -> Path {
-  name = if inner == "" { "{store}" } else { "{store}/{inner}" }
-  @top.inside(name) else panic("the table only gives out plain names")
+fn path_in(store: Str, inner: Str) -> Text {
+  if inner == "" { store } else { "{store}/{inner}" }
 }
 
-// A symbolic link could lead out of its store, so this only reports files and folders.
 fn kind_in(stat: io.Stat) -> Kind? {
   match stat.kind {
     :file => :file
@@ -21,22 +21,19 @@ fn kind_in(stat: io.Stat) -> Kind? {
 }
 
 fn Folders.kind_of(self, store: Str, inner: Str) -> Kind? {
-  path = @path(store, inner)
-
-  // A stat would fail if there were a file on the way, which just means that nothing is there.
-  if not io.exists(path) { return none }
-  kind_in(try io.stat_no_follow(path))
+  stat = @top.stat(path_in(store, inner)) catch io.Error { reason: :link, .. } { return none }
+  kind_in(try stat)
 }
 
 fn Folders.entries_of(self, store: Str, inner: Str) -> List<Entry> {
-  io.list(@path(store, inner))
+  @top.list(path_in(store, inner))
     .filter_map(entry => Entry { name: entry.name, kind: try kind_in(entry.stat) })
 }
 
 fn Folders.save(self, store: Str, inner: Str, text: Str) {
-  (folder, name) = inner.cut_last('/')
-  io.make_folders(@path(store, if name is none { "" } else { folder }))
-  io.save(@path(store, inner), text)
+  path = path_in(store, inner)
+  @top.make_folders(path.cut_last('/').0)
+  @top.save(path, text)
 }
 
 fn show(table: Table, folders: Folders, path: Str) {
@@ -49,9 +46,8 @@ fn show(table: Table, folders: Folders, path: Str) {
   }
 
   item = found else return Console.print("{path} isn't there")
-  Console.print(
-    "{path} is {item.store}:{item.path}, {io.read_text(folders.path(item.store, item.path))}"
-  )
+  text = folders.top.read_text(path_in(item.store, item.path))
+  Console.print("{path} is {item.store}:{item.path}, {text}")
 }
 
 fn play(folders: Folders) {
@@ -88,4 +84,6 @@ fn play(folders: Folders) {
   Console.print("the mod's hero is at {names.join(" and ")}")
 }
 
-fn main() { io.with_temp_folder(top => play(Folders { top })) }
+fn main() {
+  io.with_temp_folder(top => play(Folders { top: io.Folder.open_to_edit(top) }))
+}

@@ -3,9 +3,11 @@ import system { FakeDisk, FakeStdout }
 
 with Fs, Disk, FileInfo, FileControl = FakeDisk.new()
 
+fn empty_folders() -> Folders { Folders { top: io.Folder.open_or_create("stores") } }
+
 test "the demo reads, hides, writes, lists and reverses" {
   var stdout = FakeStdout.new()
-  with Console = edit stdout { play(Folders { top: "stores" }) }
+  with Console = edit stdout { play(empty_folders()) }
   expect stdout.out.utf8_lossy().lines() == [
     "/skin/hero.txt is mod:v2/art/hero.txt, a wizard",
     "/skin/tree.txt is base:art/tree.txt, an oak",
@@ -32,14 +34,14 @@ fn linked_game(folders: Folders) -> Table {
 }
 
 test "a link in a store can't be used to read what's hidden" {
-  folders = Folders { top: "stores" }
+  folders = empty_folders()
   table = linked_game(folders)
   path = each("/peek", "/peek/spider.txt")
   expect table.resolve(path, (store, inner) => folders.kind_of(store, inner)) is none
 }
 
 test "a link in a store can't be used to write to a read-only one" {
-  folders = Folders { top: "stores" }
+  folders = empty_folders()
   table = linked_game(folders)
   target = table.resolve_write("/poke/spider.txt", (store, inner) => folders.kind_of(store, inner))
   expect folders.save(target.store, target.path, "no legs") fails io.Error { reason: :link, .. }
