@@ -2,7 +2,7 @@
 // not with its square. Each job here takes under a second, and would otherwise go far past its
 // limits.
 
-import overlay { Kind, PathError, Table, TableError, WriteError }
+import overlay { Kind, LayerId, PathError, Table, TableError, WriteError }
 import tasks
 
 const limits = tasks.Limits { cpu: :total(10s), memory: 512 << 20 }
@@ -54,13 +54,84 @@ fn step_back_through_chain() -> Bool {
   table.resolve("/0" + "/a".repeat(6_000) + "/..".repeat(3_000), kind_of) is none
 }
 
+// Each place where a table can hold a long path, or layers that make a long write matter to others.
+type Shape =
+  | plain
+  | marker
+  | removed_marker
+  | root
+  | target
+  | deeper_layer_above
+  | deeper_layer_below
+
+type Call = read | write_file | write_folder | kind | list | reverse | hide | alias | mount
+
+fn table_of(shape: Shape) -> (Table, LayerId) {
+  var table = Table()
+  user =
+    table.mount("/", "disk", :writable, root: if shape == :deeper_layer_below { "a" } else { "" })
+
+  // A small map is searched without hashing, which would hide some of the cost.
+  for n in 0..50 {
+    table.hide(user, "/deleted/{n}")
+    table.alias("/links/{n}", "/deleted/{n}")
+  }
+
+  match shape {
+    :plain => {}
+    :marker => table.hide(user, "{long_path()}/z")
+    :removed_marker => {
+      table.hide(user, "{long_path()}/z")
+      table.unhide(user, "{long_path()}/z")
+    }
+    :root => _ = table.mount("/", "disk", root: long_path())
+    :target => table.alias("/a", "/b{long_path()}")
+    :deeper_layer_above => _ = table.mount("/", "disk", root: "a")
+    :deeper_layer_below => _ = table.mount("/", "disk")
+  }
+
+  (table, user)
+}
+
+// Whether a call on a long path gives the answer that it should for empty stores.
+fn answers(shape: Shape, call: Call) -> Bool {
+  var (table, user) = table_of(shape)
+  path = "{long_path()}/x"
+  match call {
+    :read => table.resolve(path, kind_of) is none
+    :write_file => table.resolve_write(path, kind_of, :file).path.ends_with(path[1..])
+    :write_folder => table.resolve_write(path, kind_of, :folder).path.ends_with(path[1..])
+    :kind => table.kind_at(path, kind_of) is none
+    :list => table.list(path, kind_of, (_, _) => []) is none
+    :reverse => table.names_of("disk", path, kind_of).is_empty()
+    :hide => {
+      table.hide(user, path)
+      table.resolve_write(path, kind_of).current is none
+    }
+    :alias => {
+      table.alias("/new", path)
+      table.resolve("/new", kind_of) is none
+    }
+    :mount => {
+      table.mount("/new", "disk", :writable, root: path)
+      table.resolve_write("/new", kind_of).path == path[1..]
+    }
+  }
+}
+
 fn main() -> u8 {
-  results = [
+  var results: List<Bool> = [
     passes("a read beside a long marker", () => read_beside_long_marker()),
     passes("an alias with a long target", () => alias_long_target()),
     passes("a long write beneath the same store", () => write_beneath_same_store()),
     passes("parent steps through a chain of aliases", () => step_back_through_chain()),
   ]
+
+  for shape in Shape.all {
+    for call in Call.all {
+      results.push(passes("{shape}: {call}", () => answers(shape, call)))
+    }
+  }
 
   if results.has(false) { 1 } else { 0 }
 }
