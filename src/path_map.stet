@@ -2,17 +2,20 @@
 
 import ./paths { Name }
 
-// No key has more names than depth, so a search costs no more for a very long path.
+// No key has more names than depth, so a search costs no more for a very long path. It only hashes
+// the prefixes of a size that some key has had, so one very long key doesn't make it quadratic.
 pub type PathMap<V: Owned> {
   pub readonly entries: Map<List<Name>, V> = Map(),
   pub readonly depth: Size = 0,
+  sizes: Set<Size> = Set(),
 }
-  claim every key, _ in @entries { key.size <= @depth }
+  claim every key, _ in @entries { key.size <= @depth and @sizes.has(key.size) }
 
 pub fn PathMap.new() -> PathMap<V> { PathMap {} }
 
 pub fn PathMap.put(edit self, key: [Name], take value: V) {
   @depth = max(@depth, key.size)
+  @sizes.add(key.size)
   @entries[copy key] = value
 }
 
@@ -28,7 +31,7 @@ pub fn PathMap.deepest(self, path: [Name]) -> Size? {
   }
 
   for size in reverse 0..min(path.size, @depth) + 1 {
-    if @entries.has(path[..size]) { return size }
+    if @sizes.has(size) and @entries.has(path[..size]) { return size }
   }
 
   none
