@@ -432,13 +432,14 @@ fn Tree.would_loop(self, at: [Name], target: [Name]) -> Bool {
   false
 }
 
-// Returns the folders on the way to a path, the path itself, and the branches and points under it.
+// Returns the folders on the way to a path that are shallow enough to be points, the path itself,
+// and the branches and points under it.
 fn Tree.overlapping(self, path: [Name]) -> List<List<Name>> {
   claim every at, _ in @points.entries {
     if overlaps(path, at) { result.has(at) }
   }
 
-  var found = List.filled_by(path.size, size => copy path[..size])
+  var found = List.filled_by(min(path.size, @points.depth + 1), size => copy path[..size])
   var waiting: List<List<Name>> = [path]
   prove every at, _ in @points.entries {
     if overlaps(path, at) {
