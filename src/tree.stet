@@ -117,7 +117,7 @@ fn Tree.reaches_point(self, path: [Name]) -> Bool {
       last_form_stays(@points.entries, path, hop, @points.entries.size)
     }
 
-    more = tail.first_items(@points.depth + 1)
+    more = tail.first_items(max(@points.depth + 1 - head.size, 0))
     head.extend(more)
     tail = tail[more.size..]
     prove head + tail == form
