@@ -87,14 +87,14 @@ For a `kind_of` that has no effects, and so always gives the same answers:
 - A write's `current` is what the path resolves to now. Neither that nor a stored item at the
   destination is of the other kind, and the store has no file on the way there, even above the
   layer's root. Spotting a file on the way relies on your reporting the folders above it.
+- No layer above a write has a copy, a marker or a file in its way, or would get one from that write
+  by sharing its store. That the path then resolves to what was written is only tested.
 - No name from `names_of` is refused as a path, and if `resolve` answers for one, it gives that same
   item. That no name is missed is only tested.
 
 ## What's checked on every call
 - A name in a path is never empty, `.` or `..`, and has no slash, backslash or NUL. So an inner path
   can't climb out of its layer's root.
-- A write is refused unless the path would then resolve to it. Working out what the store would then
-  hold is only tested.
 
 ## What's only tested
 Random tables are compared with a plain model, which shares no code with the package. That covers

@@ -10,7 +10,7 @@ pub module
 
 import ./src/paths { Name, parse_downward, virtual_text, walked }
 import ./src/points { is_refused }
-import ./src/stack { Layer, is_in_write_layer, is_read_only, meets_file }
+import ./src/stack { Layer, is_in_write_layer, is_read_only, meets_file, write_would_show }
 import ./src/tree { Place, Tree }
 
 pub type Access = stack.Access
@@ -156,6 +156,13 @@ pub fn Table.resolve_write<E>(
 
   claim if fails :read_only {
     any place: Place { @tree.leads_to(path, place) and is_read_only(place.stack) }
+  }
+
+  // No higher layer conceals what's written.
+  claim if succeeds {
+    any place: Place {
+      @tree.leads_to(path, place) and write_would_show(place.stack, place.inside, kind, kind_of)
+    }
   }
 
   // It reports what the path reads as now, and never turns a file into a folder or the reverse.

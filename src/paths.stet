@@ -135,8 +135,3 @@ proof fn joined_names_read_back(names: [Name]) {
     parts_join("/" + before.join("/"), '/', names[names.size - 1])
   }
 }
-
-// Whether one path inside a store is somewhere under another.
-pub fn is_under(path: Str, folder: Str) -> Bool {
-  if folder == "" { path != "" } else { path.starts_with("{folder}/") }
-}

@@ -2,7 +2,7 @@
 // layers with the highest first, and its paths start at the mount point.
 
 import ./path_map { PathMap }
-import ./paths { Name, inner_text, is_under }
+import ./paths { Name, inner_text }
 
 pub type Kind = file | folder
 pub type Access = read_only | writable
@@ -283,6 +283,32 @@ pub spec fn is_read_only(stack: [Layer]) -> Bool {
   not stack.is_empty() and every layer in stack { layer.access == :read_only }
 }
 
+// Whether the layers above the highest writable one would let a write to a path show. None has a
+// copy, a marker or a file in the way now, and none would get one from the write itself.
+pub spec fn write_would_show<E>(
+  stack: [Layer],
+  path: [Name],
+  kind: Kind,
+  kind_of: fn(Str, Str) -> Kind? fails E,
+) -> Bool {
+  any level, layer in stack {
+    layer.access == :writable and every upper in stack[..level] {
+      upper.access == :read_only
+        and upper.kind_at(path, kind_of) returns none
+        and not upper.is_marked(path)
+        and upper.has_file_on_way(path, kind_of) returns false
+        and (upper.store != layer.store or is_apart(upper.root, path, layer.root + path, kind))
+    }
+  }
+}
+
+// Whether writing an item in a store would make nothing at a path under a root, not even a folder
+// that leads to the item, and no file between the root and the path.
+spec fn is_apart(root: [Name], path: [Name], written: [Name], kind: Kind) -> Bool {
+  not (root + path).is_prefix_of(written)
+    and (kind == :folder or every size in 0..path.size { root + path[..size] != written })
+}
+
 // Returns the path's place in the highest writable layer, as long as what's written there would
 // show, and wouldn't conceal something of the other kind.
 pub fn destination<E>(
@@ -294,6 +320,10 @@ pub fn destination<E>(
   claim if succeeds { is_in_write_layer(stack, path, result) }
   claim (fails :not_mounted) == stack.is_empty()
   claim (fails :read_only) == is_read_only(stack)
+
+  // What's written isn't concealed, and it's only refused as shadowed if it would be.
+  claim if succeeds { write_would_show(stack, path, kind, kind_of) }
+  claim if fails :shadowed { not write_would_show(stack, path, kind, kind_of) }
 
   // It's never sent to a stored item of the other kind.
   claim if succeeds and kind_of(result.store, result.path) returns some(stored) { stored == kind }
@@ -314,24 +344,39 @@ pub fn destination<E>(
   }
 
   if stack.is_empty() { fail :not_mounted }
-  layer = stack.first_where(layer => layer.access == :writable) else fail :read_only
+  level = stack.find_where(layer => layer.access == :writable) else fail :read_only
+  layer = stack[level]
+  inner = layer.root + path
 
   current = find(stack, path, kind_of)
   if current is some(item) and item.kind != kind {
     fail if kind == :file { :folder_in_way } else { :file_in_way }
   }
 
-  if shows_file_on_way(stack, path, kind_of)
-      or not can_make_way(layer.store, layer.root + path, kind_of) {
+  if shows_file_on_way(stack, path, kind_of) or not can_make_way(layer.store, inner, kind_of) {
     fail :file_in_way
   }
 
-  // Layers can overlap in one store, so the write itself may change what a higher one shows.
-  written = layer.item(path, kind)
-  shown = find(stack, path, (store, inner) => kind_after(written, store, inner, kind_of))
-  if shown != written { fail :shadowed }
+  for upper in stack[..level] {
+    if upper.conceals(path, kind_of) { fail :shadowed }
+    if upper.store == layer.store and upper.would_conceal(path, inner, kind) { fail :shadowed }
+  }
 
-  Destination { store: written.store, path: written.path, layer: layer.id, current }
+  Destination { store: layer.store, path: inner_text(inner), layer: layer.id, current }
+}
+
+// Whether the layer has a copy, a marker or a file that keeps lower copies of a path from showing.
+fn Layer.conceals<E>(self, path: [Name], kind_of: fn(Str, Str) -> Kind? fails E) -> Bool fails E {
+  @kind_at(path, kind_of) is not none or @hides(path) or @has_file_on_way(path, kind_of)
+}
+
+// Layers can overlap in one store. This is whether an item that's written to the store, with the
+// folders that lead to it, would give the layer a copy of a path, or a file on its way.
+fn Layer.would_conceal(self, path: [Name], written: [Name], kind: Kind) -> Bool {
+  claim result != is_apart(@root, path, written, kind)
+
+  rest = written.strip_prefix(@root) else return false
+  rest.starts_with(path) or (kind == :file and path.starts_with(rest))
 }
 
 fn shows_file_on_way<E>(
@@ -345,20 +390,4 @@ fn shows_file_on_way<E>(
   }
 
   false
-}
-
-// What kind_of would say once an item and the folders that lead to it had been created. An item
-// that's there already keeps its kind, since no write can change that.
-fn kind_after<E>(
-  written: Item,
-  store: Str,
-  path: Str,
-  kind_of: fn(Str, Str) -> Kind? fails E,
-) -> Kind? fails E {
-  if store == written.store {
-    if path == written.path { return kind_of(store, path) else written.kind }
-    if is_under(written.path, path) { return :folder }
-  }
-
-  kind_of(store, path)
 }
