@@ -82,3 +82,17 @@ test "a file on the way to a layer's root doesn't affect the other layers" {
   expect world.read("/m/a.sav") == "user:a.sav"
   expect world.write("/m/b.sav") == "user:b.sav" and world.list("/m") == "a.sav b.sav"
 }
+
+test "a write deep in a lower layer's folders asks about each one only a few times" {
+  folders = "a/".repeat(100)
+  var world = World(["upper:{folders}", "lower:{folders}{folders}"])
+  world.table.mount("/", "lower")
+  world.table.mount("/", "upper", :writable)
+  var questions = 0
+  _ = world.table.resolve_write("{folders}{folders}x", (store, inner) => {
+    questions += 1
+    world.stores.kind_of(store, inner)
+  })
+
+  expect questions <= 1_000
+}
