@@ -385,8 +385,10 @@ fn shows_file_on_way<E>(
   kind_of: fn(Str, Str) -> Kind? fails E,
 ) -> Bool fails E {
   for size in 0..path.size {
-    item = find(stack, path[..size], kind_of) else return false
-    if item.kind == :file { return true }
+    (_, kind) = highest_copy(stack, path[..size], kind_of) else return false
+
+    // A find walks the whole way again, so it's only asked about the first file.
+    if kind == :file { return find(stack, path[..size], kind_of) is not none }
   }
 
   false
