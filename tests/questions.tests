@@ -1,11 +1,11 @@
 // How the calls treat the functions that they're given. Each question may be a trip to a disk.
 
-import overlay { Entry, Kind, WriteError }
+import overlay { Entry, Kind, Table, WriteError }
 import ./world { World }
 
 type Call = read | write | kind | list | reverse
 
-// Makes a call about a path in a table of one mount at the top, and tells ask of each question.
+// Makes a call about a path, and tells ask of each question. A reverse lookup is of store 0.
 fn make_call<E>(world: World, call: Call, path: Str, ask: fn(Text) fails E) {
   match call {
     :read => _ = world.table.resolve(path, (store, inner) => kind_of(world, store, inner, ask))
@@ -38,7 +38,7 @@ type Depth = Int where 0 <= it <= 20
 // A layer whose store has one line of folders, which may end in a file.
 type Line { depth: Depth, ends_in_file: Bool, is_writable: Bool }
 
-test "no call asks the same question more than four times" (lines: [Line; 4], depth: Depth) {
+fn stack_of(lines: [Line]) -> World {
   var world = World([])
   for n, line in lines {
     inner = "/a".repeat(line.depth).trim_prefix("/")
@@ -46,9 +46,50 @@ test "no call asks the same question more than four times" (lines: [Line; 4], de
     world.table.mount("/", "{n}", if line.is_writable { :writable } else { :read_only })
   }
 
+  world
+}
+
+fn count_questions(world: World, call: Call, path: Str) -> Map<Text, Int> {
+  var counts = Map<Text, Int>()
+  make_call(world, call, path, question => counts.increment(question))
+  counts
+}
+
+test "no call asks the same question more than four times" (lines: [Line; 4], depth: Depth) {
+  world = stack_of(lines)
   for call in Call.all {
-    var counts = Map<Text, Int>()
-    make_call(world, call, "/a".repeat(depth), question => counts.increment(question))
-    expect counts.all((_, count) => count <= 4)
+    expect count_questions(world, call, "/a".repeat(depth)).all((_, count) => count <= 4)
   }
+}
+
+data Offline { question: Text }
+
+// If a failure were taken for a missing item, what that item conceals would show.
+test "whichever question fails, the call fails in the same way" (lines: [Line; 4], depth: Depth) {
+  var world = stack_of(lines)
+  path = "/a".repeat(depth)
+  world.table.mount("{path}/deeper", "0")
+  for call in Call.all {
+    for asked in [path, "{path}/a"] {
+      for failing, _ in count_questions(world, call, asked) {
+        expect make_call(world, call, asked, question => {
+          if question == failing { fail Offline { question } }
+        }) fails Offline { question: failing }
+      }
+    }
+  }
+}
+
+test "a listing fails if any layer's does" {
+  var table = Table()
+  for store in ["lower", "upper"] { table.mount("/", store) }
+  failing = each("lower", "upper")
+  expect table.list(
+    "/",
+    (_, _) => :folder,
+    (store, _) => {
+      if store == failing { fail Offline { question: store } }
+      [Entry { name: "a", kind: :file }]
+    },
+  ) fails Offline { question: failing }
 }
