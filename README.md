@@ -60,7 +60,9 @@ To delete a file, remove the writable layer's copy, if it has one, and `hide` th
 - The table can't see symbolic links, so don't follow one at any name of a path, to read or to write.
   Even one that stays in its store can get past a marker or a layer's root. `io.Folder` follows none.
 - Names are compared byte for byte. If a store ignores case or has other spellings of a name, have
-  `kind_of` accept only the exact one, or another spelling will get past a marker or a deeper mount.
+  `kind_of` fail for all but the exact one, or another spelling will get past a marker or a deeper
+  mount. Returning none isn't enough, since a write then takes the name to be free. The demo doesn't
+  check spellings.
 
 ## What's proved
 These are proved of the calls that you make, for any table and any text of a path. They go by the

@@ -96,3 +96,20 @@ test "a write deep in a lower layer's folders asks about each one only a few tim
 
   expect questions <= 1_000
 }
+
+data Misspelled {}
+
+test "a store that ignores case can refuse a write to another spelling of a folder" {
+  var world = World(["disk:system/a"])
+  world.table.mount("/", "disk", :writable)
+  world.table.mount("/system", "disk", root: "system")
+  expect world.write("/system/b") fails :read_only
+  expect world.table.resolve_write("/SYSTEM/b", (store, inner) => {
+    kind = world.stores.kind_of(store, inner)
+    if kind != world.stores.kind_of(store, inner.lower_ascii()) { fail Misspelled {} }
+    kind
+  }) fails Misspelled {}
+
+  // To the table, this is just a new folder.
+  expect world.destination("/SYSTEM/b").path == "SYSTEM/b"
+}
