@@ -43,6 +43,13 @@ test "a parent step can't leave an alias, or a mount that's reached through one"
   expect world.read(each("/skin/../secret", "/skin/extra/../a")) fails :escapes(_)
 }
 
+test "an alias's own paths can't have parent steps" {
+  var world = game()
+  expect world.table.alias("/link", "/skin/../secret") fails :escapes("/skin/../secret")
+  expect world.table.alias("/skin/../link", "/art") fails :escapes("/skin/../link")
+  expect world.table.unalias("/art/../skin") fails :escapes("/art/../skin")
+}
+
 test "an alias has its path to itself" {
   var world = game()
   expect world.table.alias(each("/skin", "/art/hd/extra"), "/other") fails :occupied(_)

@@ -26,6 +26,14 @@ test "a marker doesn't touch a higher layer, a deeper mount or another mount of 
   expect world.read("/original/d/b") == "base:d/b"
 }
 
+test "a marker works at any level of a tall stack" {
+  var world = World(List.filled_by(8, n => "{n}:{n}").map(item => item[..]))
+  layers = List.filled_by(8, n => world.table.mount("/", "{n}"))
+  marked = each(0..8)
+  world.table.hide(layers[marked], "/")
+  for n in 0..8 { expect (world.read("/{n}") is none) == (n < marked) }
+}
+
 test "a layer's markers leave with it" {
   var world = World(["base:a"])
   world.table.mount("/", "base")

@@ -11,6 +11,12 @@ test "layers are merged in order of name, and the highest says what each name is
   expect world.list(each("/e", "/z", "/missing")) is none
 }
 
+test "names are sorted by their bytes" {
+  var world = World(["base:é", "base:b", "base:a-", "base:a/", "base:C"])
+  world.table.mount("/", "base")
+  expect world.list("/") == "C a/ a- b é"
+}
+
 test "a marker removes only lower layers' names" {
   var world = World(["base:a", "base:b", "base:c", "base:d/x", "patch:b", "patch:d/y", "mod:c"])
   world.table.mount("/", "base")

@@ -34,6 +34,10 @@ test "a layer goes on top, or directly beneath the one that's named" {
   world.table.mount("/", "mod", beneath: user)
   expect world.read("/a") == "user:a" and world.read("/b") == "mod:b"
   expect world.table.mount("/other", "mod", beneath: user) fails :layer_not_there("/other")
+
+  left = world.table.mount("/left", "base")
+  world.table.mount("/right", "base")
+  expect world.table.mount("/right", "mod", beneath: left) fails :layer_not_there("/right")
 }
 
 test "unmounting uncovers the next layer, and then the outer mount" {
@@ -46,6 +50,14 @@ test "unmounting uncovers the next layer, and then the outer mount" {
 
   world.table.mount("/m", "upper")
   expect not world.table.unmount(upper) and not world.table.unmount(lower)
+}
+
+test "an old id never names a new layer" {
+  var table = Table()
+  first = table.mount("/", "base")
+  table.unmount(first)
+  for n in 0..1_000 { expect table.mount("/{n}", "mod") != first }
+  expect not table.unmount(first)
 }
 
 test "the way to a mount is made of folders, for as long as a mount needs them" {

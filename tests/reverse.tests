@@ -14,6 +14,12 @@ test "an item is named through every mount and chain of aliases, once each" {
   expect world.names_of("pack", "../art/a") fails :escapes(_)
 }
 
+test "names are sorted by the bytes of their whole text" {
+  var world = World(["base:x"])
+  for at in ["/a", "/a-", "/B"] { world.table.mount(at, "base") }
+  expect world.names_of("base", "x") == ["/B/x", "/a-/x", "/a/x"]
+}
+
 test "a name is left out if anything covers it" {
   var world = World(["base:a", "mod:a"])
   for at in ["/plain", "/layered", "/hidden", "/mounted", "/aliased", "/branch"] {
