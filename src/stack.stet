@@ -357,17 +357,30 @@ pub fn destination<E>(
     fail :file_in_way
   }
 
-  for upper in stack[..level] {
-    if upper.conceals(path, kind_of) { fail :shadowed }
-    if upper.store == layer.store and upper.would_conceal(path, inner, kind) { fail :shadowed }
+  uppers = stack[..level]
+  if any_conceals(uppers, path, kind_of)
+      or uppers.any(
+        upper => upper.store == layer.store and upper.would_conceal(path, inner, kind)
+      ) {
+    fail :shadowed
   }
 
   Destination { store: layer.store, path: inner_text(inner), layer: layer.id, current }
 }
 
-// Whether the layer has a copy, a marker or a file that keeps lower copies of a path from showing.
-fn Layer.conceals<E>(self, path: [Name], kind_of: fn(Str, Str) -> Kind? fails E) -> Bool fails E {
-  @kind_at(path, kind_of) is not none or @hides(path) or @has_file_on_way(path, kind_of)
+// Whether a layer has a copy, a marker or a file that keeps lower copies of a path from showing.
+fn any_conceals<E>(layers: [Layer], path: [Name], kind_of: fn(Str, Str) -> Kind? fails E) -> Bool
+    fails E {
+  claim if succeeds {
+    result != every layer in layers {
+      layer.kind_at(path, kind_of) returns none
+        and not layer.is_marked(path)
+        and layer.has_file_on_way(path, kind_of) returns false
+    }
+  }
+
+  layers.any(layer => layer.kind_at(path, kind_of) is not none or layer.hides(path))
+    or any_file_on_way(layers, path, kind_of)
 }
 
 // Layers can overlap in one store. This is whether an item that's written to the store, with the
