@@ -76,7 +76,8 @@ Whatever your `kind_of` does, even if it reads a disk:
   nothing else.
 - The deepest mount or alias on a path wins. An alias leads to its target followed by the rest of the
   path, and so on until no alias is left.
-- Following aliases always ends, and never panics, whatever changes the table has been through.
+- Following a path's aliases always ends, and never panics, whatever changes the table has been
+  through.
 - What `resolve` returns is at that same path, under the root of one of the winning mount's layers.
 - What `resolve_write` returns is at that same path, under the root of that mount's highest writable
   layer. It never puts a file on the way to a mount or an alias, and only says `not_mounted` or
@@ -92,7 +93,7 @@ For a `kind_of` that has no effects, and so always gives the same answers:
 - No layer above a write has a copy, a marker or a file in its way, or would get one from that write
   by sharing its store. That the path then resolves to what was written is only tested.
 - No name from `names_of` is refused as a path, and if `resolve` answers for one, it gives that same
-  item. That no name is missed is only tested.
+  item. Any path that resolves to the item is among the names, in its plain spelling.
 
 ## What's checked on every call
 - A name in a path is never empty, `.` or `..`, and has no slash, backslash or NUL. So an inner path
@@ -103,7 +104,7 @@ Random tables are compared with a plain model, which shares no code with the pac
 the rules above, with `..` anywhere in a path, and also these:
 - What each change does to the table, and that an alias is only refused if its path is taken or it
   would close a ring.
-- A reverse lookup misses no name, and gives each once, in order.
+- A reverse lookup ends, and gives each name once, in order.
 - What `kind_at` and `list` return, and that they agree with reads.
 - A valid write is accepted and read back, and any other is refused for exactly the model's reason.
   That's also tried on small stacks whose layers overlap in one store.

@@ -10,6 +10,7 @@ pub module
 
 import ./src/paths { Name, parse_downward, virtual_text, walked }
 import ./src/points { is_refused }
+import ./src/reverse { reads }
 import ./src/stack { Layer, is_in_write_layer, is_read_only, meets_file, write_would_show }
 import ./src/tree { Place, Tree }
 
@@ -127,6 +128,19 @@ pub fn Table.resolve<E>(self, path: Str, kind_of: fn(Str, Str) -> Kind? fails E)
     }
   }
 
+  // The same, in the terms that a reverse lookup is proved in.
+  claim every store: Text {
+    every inner: List<Name> {
+      if succeeds {
+        (result is some(item) and item.store == store and item.path == inner.join("/"))
+          == any names: List<Name> {
+            names == walked(path.parts('/'))
+              and reads(@tree.points.entries, names, store, inner, kind_of)
+          }
+      }
+    }
+  }
+
   @tree.place_of(path).item(kind_of)
 }
 
@@ -225,6 +239,45 @@ pub fn Table.names_of<E>(
     }
   }
 
+  // No name is missed.
+  claim every name: List<Name> {
+    every inner: List<Name> {
+      if succeeds
+          and inner == walked(path.parts('/'))
+          and reads(@tree.points.entries, name, store, inner, kind_of) {
+        any found in result { found.bytes == "/" + name.join("/") }
+      }
+    }
+  }
+
+  // So any text that resolves to the item is among them, in its plain spelling.
+  claim every name: Text {
+    if succeeds
+        and @resolve(name, kind_of) returns some(item)
+        and item.store == store
+        and item.path == walked(path.parts('/')).join("/") {
+      any found in result { found.bytes == "/" + walked(name.parts('/')).join("/") }
+    }
+  } by {
+    prove any inner: List<Name> {
+      any names: List<Name> {
+        inner == walked(path.parts('/'))
+          and names == walked(name.parts('/'))
+          and reads(@tree.points.entries, names, store, inner, kind_of)
+      }
+    }
+  }
+
   inner = paths.parse(path, _ => false)
-  @tree.names_of(store, inner, kind_of).map(name => virtual_text(name)).sorted()
+  names = @tree.names_of(store, inner, kind_of)
+  texts = names.map(name => virtual_text(name)).sorted()
+  prove every text in texts {
+    any name in names { paths.spells(text, name) }
+  }
+
+  prove every name in names {
+    any text in texts { text.bytes == "/" + name.join("/") }
+  }
+
+  texts
 }

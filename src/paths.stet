@@ -123,7 +123,7 @@ pub spec fn spells(path: [u8], names: [Name]) -> Bool {
   names == walked(steps) and not has_bad_step(steps) and not steps.has("..")
 }
 
-proof fn joined_names_read_back(names: [Name]) {
+pub proof fn joined_names_read_back(names: [Name]) {
   require every name in names { is_name(name) }
   claim spells("/" + names.join("/"), names)
 

@@ -7,6 +7,7 @@ import ./points {
   Point, Points, deepest_point, escapes, form_after, has_point_under, inside_mount, is_point,
   is_refused, last_form_stays, leads_to_point, next_form, real_path, serving_stack,
 }
+import ./reverse { covers_aliases, covers_mounts, is_thorough, no_name_is_missed, reads }
 import ./rings {
   aliases_run_out, dead_end_makes_no_ring, has_no_ring, is_dead_end, keeps_away, no_alias_no_ring,
   overlaps, target_of,
@@ -278,8 +279,7 @@ pub fn Tree.list<E>(
   entries
 }
 
-// Returns every path that resolves to a stored item. It works backward, from the mounts that cover
-// the item and then through aliases, and keeps each guess only if it resolves forward.
+// Returns every path that resolves to a stored item.
 pub fn Tree.names_of<E>(
   self,
   store: Str,
@@ -287,40 +287,85 @@ pub fn Tree.names_of<E>(
   kind_of: fn(Str, Str) -> Kind? fails E,
 ) -> List<List<Name>> fails E {
   claim if succeeds {
-    every name in result {
-      if @locate(name).item(kind_of) returns found {
-        found is some(item) and item.store == store and item.path == inner.join("/")
-      }
+    every name in result { reads(@points.entries, name, store, inner, kind_of) }
+  }
+
+  claim every path: List<Name> {
+    if succeeds and reads(@points.entries, path, store, inner, kind_of) { result.has(path) }
+  }
+
+  @try_guesses(store, inner, kind_of)
+    .filter_map((guess, is_right) => if is_right { guess } else { none })
+}
+
+// Guesses at a stored item's names, and says whether each resolves to it. It works backward, from
+// the mounts that cover the item and then through aliases.
+fn Tree.try_guesses<E>(
+  self,
+  store: Str,
+  inner: [Name],
+  kind_of: fn(Str, Str) -> Kind? fails E,
+) -> Map<List<Name>, Bool> fails E {
+  claim if succeeds {
+    every guess, is_right in result {
+      is_right == reads(@points.entries, guess, store, inner, kind_of)
     }
   }
 
-  wanted = inner_text(inner)
-  var names = List<List<Name>>(), guesses = @mounted_names(store, inner), tried = Set<List<Name>>()
+  claim if succeeds { is_thorough(@points.entries, store, inner, result) }
+
+  claim every path: List<Name> {
+    if succeeds and reads(@points.entries, path, store, inner, kind_of) { result.has(path) }
+  } by {
+    no_name_is_missed(@points.entries, path, store, inner, kind_of, result, @points.entries.size)
+  }
+
+  var guesses = @mounted_names(store, inner), tried = Map<List<Name>, Bool>()
+  spec var guessed = guesses
   while guesses.pop() is some(guess) {
-    if not tried.add(guess) { continue }
+    invariant covers_mounts(@points.entries, store, inner, guessed)
+    invariant every name, is_right in tried {
+      if is_right { covers_aliases(@points.entries, name, guessed) }
+    }
+
+    invariant every path in guessed { tried.has(path) or guesses.has(path) }
+
+    if tried.has(guess) { continue }
 
     // An alias shows no more than its target does, so a wrong guess has no aliases worth trying.
-    if @shows(guess, store, wanted, kind_of) {
-      guesses.append(@aliased_names(guess))
-      names.push(guess)
+    is_right = @shows(guess, store, inner, kind_of)
+    if is_right {
+      more = @aliased_names(guess)
+      spec guessed = guessed + more
+      guesses.append(more)
     }
+
+    tried[guess] = is_right
   }
 
-  names
+  tried
 }
 
 fn Tree.shows<E>(
   self,
   path: [Name],
   store: Str,
-  inner: Str,
+  inner: [Name],
   kind_of: fn(Str, Str) -> Kind? fails E,
 ) -> Bool fails E {
-  @locate(path).item(kind_of) is some(item) and item.store == store and item.path == inner
+  claim if succeeds {
+    result == reads(@points.entries, path, store, inner, kind_of)
+  }
+
+  @locate(path).item(kind_of) is some(item)
+    and item.store == store
+    and item.path == inner_text(inner)
 }
 
 // Where each layer would show a stored item, if nothing were in the way.
 fn Tree.mounted_names(self, store: Str, inner: [Name]) -> List<List<Name>> {
+  claim covers_mounts(@points.entries, store, inner, result)
+
   var names = List<List<Name>>()
   for at, point in @points.entries {
     :mount(stack) = point else continue
@@ -336,6 +381,8 @@ fn Tree.mounted_names(self, store: Str, inner: [Name]) -> List<List<Name>> {
 
 // Where each alias would show a path, if nothing were in the way.
 fn Tree.aliased_names(self, path: [Name]) -> List<List<Name>> {
+  claim covers_aliases(@points.entries, path, result)
+
   @points.entries.filter_map((at, point) => {
     :alias(target) = point else return none
     at + try path.strip_prefix(target)
