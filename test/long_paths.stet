@@ -9,9 +9,13 @@ const limits = tasks.Limits { cpu: :total(10s), memory: 512 << 20 }
 
 fn long_path() -> Text { "/a".repeat(100_000) }
 
-// Every store is empty.
+// Every store has just one file.
 fn kind_of(_store: Str, path: Str) -> Kind? {
-  if path == "" { :folder } else { none }
+  match path {
+    "" => :folder
+    "readme.txt" => :file
+    else => none
+  }
 }
 
 fn passes(
@@ -93,7 +97,7 @@ fn table_of(shape: Shape) -> (Table, LayerId) {
   (table, user)
 }
 
-// Whether a call on a long path gives the answer that it should for empty stores.
+// Whether a call on a long path gives the answer that it should when nothing is stored there.
 fn answers(shape: Shape, call: Call) -> Bool {
   var (table, user) = table_of(shape)
   path = "{long_path()}/x"
