@@ -65,9 +65,11 @@ To delete a file, remove the writable layer's copy, if it has one, and `hide` th
   check spellings.
 
 ## What's proved
-These are proved of the calls that you make, for any table and any text of a path. They go by the
-mounts, aliases and markers that the table holds. That `mount`, `alias`, `hide` and their opposites
-record just what you asked for is only tested.
+These are proved of the calls that you make, for any table and any text of a path.
+
+`mount`, `alias`, `hide` and their opposites record just what you asked for, and leave every other
+layer, alias and marker as it was. One that fails changes nothing. That they accept each valid change
+is only tested.
 
 Whatever your `kind_of` does, even if it reads a disk:
 - A `..` that steps out of a mount, an alias or the top is refused, including out of a mount that's
@@ -102,8 +104,8 @@ For a `kind_of` that has no effects, and so always gives the same answers:
 ## What's only tested
 Random tables are compared with a plain model, which shares no code with the package. That covers
 the rules above, with `..` anywhere in a path, and also these:
-- What each change does to the table, and that an alias is only refused if its path is taken or it
-  would close a ring.
+- Which changes are refused. An alias is only refused if its path is taken or it would close a ring.
+- No two layers of a table get the same id.
 - A reverse lookup ends, and gives each name once, in order.
 - What `kind_at` and `list` return, and that they agree with reads.
 - A valid write is accepted and read back, and any other is refused for exactly the model's reason.

@@ -8,8 +8,9 @@
 
 pub module
 
+import ./src/changes { differ_only_at, has_extra, layers_at, sets_marker }
 import ./src/paths { Name, parse_downward, virtual_text, walked }
-import ./src/points { is_refused }
+import ./src/points { Points, is_refused }
 import ./src/reverse { reads }
 import ./src/stack { Layer, is_in_write_layer, is_read_only, meets_file, write_would_show }
 import ./src/tree { Place, Tree }
@@ -40,6 +41,8 @@ pub type Table { tree: Tree, layers_made: Int }
 
 pub fn Table.new() -> Table { Table { tree: Tree.new(), layers_made: 0 } }
 
+spec fn Table.points(self) -> Points { @tree.points.entries }
+
 // Whether a path has a ".." that leaves a mount, an alias or the top, or has a backslash or a NUL.
 spec fn Table.refuses(self, path: Str) -> Bool { is_refused(@tree.points.entries, path) }
 
@@ -53,6 +56,28 @@ pub fn Table.mount(
   root: Str = "",
   beneath: LayerId? = none,
 ) -> ignorable LayerId fails PathError | TableError {
+  claim if fails { identical(self, old self) }
+
+  // The mount gains just this layer, and keeps its others in order.
+  claim every point: List<Name> {
+    if succeeds and point == walked(at.parts('/')) {
+      stack = layers_at(@points(), point)
+      differ_only_at((old self).points(), @points(), point) and any level, layer in stack {
+        has_extra(stack, layers_at((old self).points(), point), level)
+          and (if beneath is some(upper) {
+            level > 0 and stack[level - 1].id == upper
+          } else {
+            level == 0
+          })
+          and layer.id == result
+          and layer.store == store
+          and layer.access == access
+          and layer.root == walked(root.parts('/'))
+          and layer.markers.entries.is_empty()
+      }
+    }
+  }
+
   point = parse_downward(at)
   if @tree.is_alias(point) { fail TableError.occupied(at) }
   id = LayerId(@layers_made)
@@ -71,6 +96,24 @@ pub fn Table.mount(
 
 // Removes a layer and its hidden markers. Returns false if it was already gone.
 pub fn Table.unmount(edit self, layer: LayerId) -> ignorable Bool {
+  claim result == any at, _ in (old self).points() {
+    any gone in layers_at((old self).points(), at) { gone.id == layer }
+  }
+
+  claim result or identical(self, old self)
+
+  // Its mount keeps its other layers in order, and goes away if there are none.
+  claim if result {
+    any at, _ in (old self).points() {
+      stack = layers_at((old self).points(), at)
+      differ_only_at((old self).points(), @points(), at)
+        and @points().has(at) == (stack.size > 1)
+        and any level, gone in stack {
+          gone.id == layer and has_extra(stack, layers_at(@points(), at), level)
+        }
+    }
+  }
+
   (point, level) = @tree.find_layer(layer) else return false
   @tree.remove_layer(point, level)
   true
@@ -79,6 +122,16 @@ pub fn Table.unmount(edit self, layer: LayerId) -> ignorable Bool {
 // Makes a virtual path, and all that's under it, stand for another. The target is looked up afresh
 // each time, so it needn't exist yet, and may be reached through other aliases.
 pub fn Table.alias(edit self, at: Str, target: Str) fails PathError | TableError {
+  claim if fails { identical(self, old self) }
+  claim every point: List<Name> {
+    if succeeds and point == walked(at.parts('/')) {
+      differ_only_at((old self).points(), @points(), point)
+        and not (old self).points().has(point)
+        and @points().get(point) is some(:alias(names))
+        and names == walked(target.parts('/'))
+    }
+  }
+
   point = parse_downward(at)
   if @tree.points.entries.has(point) { fail TableError.occupied(at) }
   if not @tree.add_alias(point, parse_downward(target)) { fail TableError.alias_loop(at) }
@@ -86,6 +139,15 @@ pub fn Table.alias(edit self, at: Str, target: Str) fails PathError | TableError
 
 // Removes an alias. Returns false if there was none at exactly this path.
 pub fn Table.unalias(edit self, at: Str) -> ignorable Bool fails PathError {
+  claim if fails or not result { identical(self, old self) }
+  claim every point: List<Name> {
+    if succeeds and point == walked(at.parts('/')) {
+      result == ((old self).points().get(point) is some(:alias(_)))
+        and differ_only_at((old self).points(), @points(), point)
+        and if result { not @points().has(point) }
+    }
+  }
+
   point = parse_downward(at)
   if not @tree.is_alias(point) { return false }
   @tree.remove_point(point)
@@ -96,6 +158,12 @@ pub fn Table.unalias(edit self, at: Str) -> ignorable Bool fails PathError {
 // layers beneath. The layer's own items, higher layers and deeper mounts still show.
 pub fn Table.hide(edit self, layer: LayerId, path: Str) fails PathError | TableError {
   claim (fails PathError) == (old self).refuses(path)
+  claim if fails { identical(self, old self) }
+  claim every names: List<Name> {
+    if succeeds and names == walked(path.parts('/')) {
+      sets_marker((old self).points(), @points(), layer, names, true)
+    }
+  }
 
   if not @tree.set_marker(layer, @tree.parse(path), true) { fail TableError.layer_not_there(path) }
 }
@@ -103,6 +171,12 @@ pub fn Table.hide(edit self, layer: LayerId, path: Str) fails PathError | TableE
 // Removes the layer's marker on exactly this path, if it has one.
 pub fn Table.unhide(edit self, layer: LayerId, path: Str) fails PathError | TableError {
   claim (fails PathError) == (old self).refuses(path)
+  claim if fails { identical(self, old self) }
+  claim every names: List<Name> {
+    if succeeds and names == walked(path.parts('/')) {
+      sets_marker((old self).points(), @points(), layer, names, false)
+    }
+  }
 
   if not @tree.set_marker(layer, @tree.parse(path), false) { fail TableError.layer_not_there(path) }
 }

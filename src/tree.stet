@@ -1,6 +1,7 @@
 // The shape of the virtual tree: its mounts and aliases, together called points, and so which stack
 // serves each path.
 
+import ./changes { differ_only_at, has_extra, layers_at, sets_marker }
 import ./path_map { PathMap }
 import ./paths { Name, PathError, has_bad_step, inner_text, parse, stays_inside, walked }
 import ./points {
@@ -391,6 +392,16 @@ fn Tree.aliased_names(self, path: [Name]) -> List<List<Name>> {
 
 // Returns a layer's mount point, and its level in the stack there.
 pub fn Tree.find_layer(self, id: LayerId) -> (List<Name>, Size)? {
+  claim if result is some((at, level)) {
+    layers_at(@points.entries, at).get(level) is some(layer) and layer.id == id
+  }
+
+  claim if result is none {
+    every at, _ in @points.entries {
+      every layer in layers_at(@points.entries, at) { layer.id != id }
+    }
+  }
+
   for at, point in @points.entries {
     :mount(stack) = point else continue
     if stack.find_where(layer => layer.id == id) is some(level) { return (at, level) }
@@ -400,6 +411,10 @@ pub fn Tree.find_layer(self, id: LayerId) -> (List<Name>, Size)? {
 }
 
 pub fn Tree.add_layer(edit self, at: [Name], level: Size, take layer: Layer) {
+  claim differ_only_at(old @points.entries, @points.entries, at)
+  claim has_extra(layers_at(@points.entries, at), layers_at(old @points.entries, at), level)
+  claim layers_at(@points.entries, at).get(level) is some(added) and identical(added, old layer)
+
   if not @points.entries.has(at) { @add_point(at, :mount([])) }
   spec before = @points.entries
   @stack_at(at).insert(level, layer)
@@ -408,6 +423,11 @@ pub fn Tree.add_layer(edit self, at: [Name], level: Size, take layer: Layer) {
 
 // Adds or removes a layer's marker on a path. Returns false if the layer doesn't serve that path.
 pub fn Tree.set_marker(edit self, id: LayerId, path: [Name], is_hidden: Bool) -> Bool {
+  claim result or identical(self, old self)
+  claim if result {
+    sets_marker(old @points.entries, @points.entries, id, path, is_hidden)
+  }
+
   Place { point, stack, inside, .. } = @locate(path)
   level = stack.find_where(layer => layer.id == id) else return false
   edit markers = @stack_at(point)[level].markers
@@ -418,6 +438,10 @@ pub fn Tree.set_marker(edit self, id: LayerId, path: [Name], is_hidden: Bool) ->
 
 // A mount goes away with its last layer.
 pub fn Tree.remove_layer(edit self, at: [Name], level: Size) {
+  claim differ_only_at(old @points.entries, @points.entries, at)
+  claim has_extra(layers_at(old @points.entries, at), layers_at(@points.entries, at), level)
+  claim @points.entries.has(at) == (layers_at(old @points.entries, at).size > 1)
+
   edit stack = @stack_at(at)
   _ = stack.remove(level)
   if stack.is_empty() { @remove_point(at) }
@@ -531,6 +555,9 @@ fn Tree.add_point(edit self, at: [Name], take point: Point) {
     any reached: Set<List<Name>> { is_dead_end(@points.entries, at, target, reached) }
   }
 
+  claim differ_only_at(old @points.entries, @points.entries, at)
+  claim @points.entries.get(at) is some(added) and identical(added, old point)
+
   spec added = point
   @points.put(at, point)
   proof if added is :alias(target) {
@@ -563,6 +590,8 @@ fn Tree.add_point(edit self, at: [Name], take point: Point) {
 }
 
 pub fn Tree.remove_point(edit self, at: [Name]) {
+  claim differ_only_at(old @points.entries, @points.entries, at) and not @points.entries.has(at)
+
   @points.remove(at)
   proof no_alias_no_ring(old @points.entries, @points.entries)
   for size, name in reverse at {

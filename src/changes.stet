@@ -1,0 +1,53 @@
+// What each change does to a set of mounts and aliases, and what it leaves alone, for claims to
+// use.
+
+import ./paths { Name }
+import ./points { Points, inside_mount, real_path }
+import ./stack { Layer, LayerId }
+
+// The layers that are mounted at exactly this path.
+pub spec fn layers_at(points: Points, at: [Name]) -> [Layer] {
+  if points.get(at) is some(:mount(stack)) { stack } else { [] }
+}
+
+pub spec fn differ_only_at(before: Points, after: Points, at: [Name]) -> Bool {
+  every other: List<Name> {
+    other == at or identical(after.get(other), before.get(other))
+  }
+}
+
+// Whether one stack is the other with one more layer, at this level.
+pub spec fn has_extra(longer: [Layer], shorter: [Layer], level: Int) -> Bool {
+  0 <= level <= shorter.size
+    and longer.size == shorter.size + 1
+    and identical(longer[..level], shorter[..level])
+    and identical(longer[level + 1..], shorter[level..])
+}
+
+// Whether the only change is that a layer of the mount that serves a path now has a marker there,
+// or now has none.
+pub spec fn sets_marker(
+  before: Points,
+  after: Points,
+  id: LayerId,
+  path: [Name],
+  is_hidden: Bool,
+) -> Bool {
+  inside = inside_mount(before, path)
+  any at, _ in before {
+    was = layers_at(before, at)
+    now = layers_at(after, at)
+    at + inside == real_path(before, path)
+      and differ_only_at(before, after, at)
+      and now.size == was.size
+      and any level, layer in was {
+        layer.id == id
+          and (every other in 0..was.size { other == level or identical(now[other], was[other]) })
+          and identical(now[level], Layer { ..layer, markers: now[level].markers })
+          and every key: List<Name> {
+            now[level].markers.entries.has(key)
+              == if key == inside { is_hidden } else { layer.markers.entries.has(key) }
+          }
+      }
+  }
+}
