@@ -89,6 +89,7 @@ For a `kind_of` that has no effects, and so always gives the same answers:
 - `resolve` returns a layer's copy exactly when it exists and no higher layer has a copy, a marker or
   a file in the way, unless it's a file on the way to a mount or an alias. So a marker never affects
   its own layer or those above.
+- `kind_at` gives the kind of that item, or a folder on the way to a mount or an alias.
 - A write's `current` is what the path resolves to now. Neither that nor a stored item at the
   destination is of the other kind, and the store has no file on the way there, even above the
   layer's root. Spotting a file on the way relies on your reporting the folders above it.
@@ -107,7 +108,7 @@ the rules above, with `..` anywhere in a path, and also these:
 - Which changes are refused. An alias is only refused if its path is taken or it would close a ring.
 - No two layers of a table get the same id.
 - A reverse lookup ends, and gives each name once, in order.
-- What `kind_at` and `list` return, and that they agree with reads.
+- What `list` returns, and that it agrees with reads.
 - A valid write is accepted and read back, and any other is refused for exactly the model's reason.
   That's also tried on small stacks whose layers overlap in one store.
 

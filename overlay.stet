@@ -275,6 +275,12 @@ pub fn Table.resolve_write<E>(
 pub fn Table.kind_at<E>(self, path: Str, kind_of: fn(Str, Str) -> Kind? fails E) -> Kind?
     fails PathError | E {
   claim (fails PathError) == @refuses(path)
+  claim every kind: Kind {
+    if succeeds {
+      (result == kind)
+        == any place: Place { @tree.leads_to(path, place) and place.is_a(kind, kind_of) }
+    }
+  }
 
   @tree.place_of(path).kind(kind_of)
 }

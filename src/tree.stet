@@ -249,7 +249,17 @@ pub fn Place.item<E>(self, kind_of: fn(Str, Str) -> Kind? fails E) -> Item? fail
   if not @branches.is_empty() and item.kind == :file { none } else { item }
 }
 
+// Whether an item of this kind shows here, or it's a folder because a deeper point needs one.
+pub spec fn Place.is_a<E>(self, kind: Kind, kind_of: fn(Str, Str) -> Kind? fails E) -> Bool {
+  (kind == :folder and not @branches.is_empty())
+    or any item: Item { @shows(item, kind_of) and item.kind == kind }
+}
+
 pub fn Place.kind<E>(self, kind_of: fn(Str, Str) -> Kind? fails E) -> Kind? fails E {
+  claim every kind: Kind {
+    if succeeds { (result == kind) == @is_a(kind, kind_of) }
+  }
+
   if @branches.is_empty() { @item(kind_of)?.kind } else { :folder }
 }
 
