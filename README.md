@@ -51,7 +51,8 @@ fn main() {
 | `list(folder, kind_of, entries_of)` | Merges a folder's listings. |
 | `names_of(store, path, kind_of)` | Returns every virtual path that resolves to a stored item. |
 
-To delete a file, remove the writable layer's copy, if it has one, and `hide` the path in that layer.
+To delete a file, call `resolve_write`, which fails if a higher layer would keep it in view. Remove the
+copy at that destination, if there is one, and `hide` the path in the destination's layer.
 
 ## What your stores have to do
 - `kind_of` has to report `:folder` for each folder that holds something, including the top, `""`.

@@ -239,4 +239,11 @@ fn check_write(world: World, model: Model, path: Str, kind: Kind) {
   var after = copy world
   written = after.write(path, kind)
   expect after.read(path) == written and after.kind_at(path) == kind
+
+  // The README's way to delete a file.
+  if kind == :file {
+    after.stores.kinds.swap_remove((expected.store, expected.path))
+    after.table.hide(expected.layer, path)
+    expect after.kind_at(path) is none
+  }
 }
