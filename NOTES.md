@@ -8,6 +8,17 @@
   a name and everything under it in that mount's lower layers.
 - **Does a mount fall back to the one around it?** We take "the deepest mount wins" to mean that it
   doesn't. To combine stores, stack them at the same path.
+- **May a file be written at a mount's own path?** It may if no layer has anything there yet, so that
+  a single file can be mounted before it exists. That includes the top of a store that `kind_of` says
+  is missing, and nothing can then be written under it. The stricter reading would refuse that case.
+- **Can I write in a folder that a deeper mount makes, if it conceals a stored file?** No, though
+  `kind_at` calls it a folder. It's refused as `file_in_way`, since the file would be gone from view
+  once that mount was. The looser reading would allow it, as it does for a file under a marker.
+- **Should an alias be refused if no lookup would really loop?** Some are, by the rule on rings below.
+  An exact test would accept more, but removing a mount or an alias could then start a loop.
+- **Is the table itself trusted?** We take it that it is, and set no limits. A mount or an alias that's
+  4,000 names deep takes 300 MB, and 60 nested aliases can give one item two billion names. If guests
+  may add either, the table needs limits.
 
 ## Rules that must always hold
 1. The deepest mount wins: a path is never served by a mount that has a deeper one on the way.
@@ -29,6 +40,9 @@
   next one's path, even if no lookup would really loop. So with `/data` standing for `/game`, an alias
   inside `/game` has to name its target by `/game/…`, and not `/data/…`.
 - `hide` and `unhide` are refused unless the layer is in the mount that serves the path now.
+- A layer's id only means something to the table that gave it. Another takes it for one of its own.
+- Read-only is a layer's setting, and not a store's. A writable layer over the same part of a store
+  can still change what a read-only one shows.
 - A file conceals a lower layer's folder of the same name, with all that's in it.
 - A path with a mount or an alias somewhere under it is a folder, and conceals a stored file there.
   A mount or an alias that has nothing to show isn't itself listed.
