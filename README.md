@@ -113,13 +113,13 @@ the rules above, with `..` anywhere in a path, and also these:
 - A valid write is accepted and read back, and any other is refused for exactly the model's reason.
   That's also tried on small stacks whose layers overlap in one store.
 
-Other tests make each question to a store fail in turn, count those questions, and give each call a
-path of 100,000 names.
+Other tests make each question to a store fail in turn, count those questions, and try paths of
+100,000 names under limits on time and memory.
 
 ## What it costs
 A lookup takes about a microsecond with 10,000 mounts and as many aliases, apart from your `kind_of`.
-- A long path costs time in proportion to its length, for each layer and alias that it meets. But
-  each `..` follows those aliases again, and a mount's or an alias's own path takes memory in
-  proportion to the square of its depth.
+- A long path costs time in proportion to its length, for each layer and alias that it meets and each
+  stored folder that's asked about on its way. Each `..` follows those aliases again.
+- A mount's or an alias's own path takes memory in proportion to the square of its depth.
 - `unmount`, `beneath` and `names_of` look through the whole table, the last once for each name it
   finds. `alias` looks through all the mounts and aliases that its target may lead to.
