@@ -44,7 +44,7 @@ pub fn Table.new() -> Table { Table { tree: Tree.new(), layers_made: 0 } }
 spec fn Table.points(self) -> Points { @tree.points.entries }
 
 // Whether a path has a ".." that leaves a mount, an alias or the top, or has a backslash or a NUL.
-spec fn Table.refuses(self, path: Str) -> Bool { is_refused(@tree.points.entries, path) }
+spec fn Table.refuses(self, path: Str) -> Bool { is_refused(@points(), path) }
 
 // Shows a store at a virtual path, or just the part of it that's under root. The new layer goes on
 // top of those at that same path, unless beneath names one for it to go directly under.
@@ -208,8 +208,7 @@ pub fn Table.resolve<E>(self, path: Str, kind_of: fn(Str, Str) -> Kind? fails E)
       if succeeds {
         (result is some(item) and item.store == store and item.path == inner.join("/"))
           == any names: List<Name> {
-            names == walked(path.parts('/'))
-              and reads(@tree.points.entries, names, store, inner, kind_of)
+            names == walked(path.parts('/')) and reads(@points(), names, store, inner, kind_of)
           }
       }
     }
@@ -324,7 +323,7 @@ pub fn Table.names_of<E>(
     every inner: List<Name> {
       if succeeds
           and inner == walked(path.parts('/'))
-          and reads(@tree.points.entries, name, store, inner, kind_of) {
+          and reads(@points(), name, store, inner, kind_of) {
         any found in result { found.bytes == "/" + name.join("/") }
       }
     }
@@ -343,7 +342,7 @@ pub fn Table.names_of<E>(
       any names: List<Name> {
         inner == walked(path.parts('/'))
           and names == walked(name.parts('/'))
-          and reads(@tree.points.entries, names, store, inner, kind_of)
+          and reads(@points(), names, store, inner, kind_of)
       }
     }
   }

@@ -358,10 +358,8 @@ pub fn destination<E>(
   }
 
   uppers = stack[..level]
-  if any_conceals(uppers, path, kind_of)
-      or uppers.any(
-        upper => upper.store == layer.store and upper.would_conceal(path, inner, kind)
-      ) {
+  if any_conceals(uppers, path, kind_of) { fail :shadowed }
+  if uppers.any(upper => upper.store == layer.store and upper.would_conceal(path, inner, kind)) {
     fail :shadowed
   }
 
