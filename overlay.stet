@@ -8,11 +8,12 @@
 
 pub module
 
-import ./src/changes { differ_only_at, has_extra, layers_at, sets_marker }
-import ./src/paths { Name, parse_downward, virtual_text, walked }
+import ./src/changes { differ_only_at, has_extra, has_just_markers, layers_at, sets_marker }
+import ./src/path_map { PathMap }
+import ./src/paths { Name, inner_text, parse_downward, virtual_text, walked }
 import ./src/points { Points, is_refused }
 import ./src/reverse { reads }
-import ./src/stack { Layer, is_in_write_layer, is_read_only, meets_file, write_would_show }
+import ./src/stack { Layer, Marker, is_in_write_layer, is_read_only, meets_file, write_would_show }
 import ./src/tree { Place, Tree }
 
 pub type Access = stack.Access
@@ -47,7 +48,8 @@ spec fn Table.points(self) -> Points { @tree.points.entries }
 spec fn Table.refuses(self, path: Str) -> Bool { is_refused(@points(), path) }
 
 // Shows a store at a virtual path, or just the part of it that's under root. The new layer goes on
-// top of those at that same path, unless beneath names one for it to go directly under.
+// top of those at that same path, unless beneath names one for it to go directly under. It starts
+// with the hidden markers that you give it, which are paths from the mount point.
 pub fn Table.mount(
   edit self,
   at: Str,
@@ -55,6 +57,7 @@ pub fn Table.mount(
   access: Access = :read_only,
   root: Str = "",
   beneath: LayerId? = none,
+  markers: [Text] = [],
 ) -> ignorable LayerId fails PathError | TableError {
   claim if fails { identical(self, old self) }
 
@@ -73,7 +76,7 @@ pub fn Table.mount(
           and layer.store == store
           and layer.access == access
           and layer.root == walked(root.parts('/'))
-          and layer.markers.entries.is_empty()
+          and has_just_markers(layer, markers)
       }
     }
   }
@@ -81,7 +84,7 @@ pub fn Table.mount(
   point = parse_downward(at)
   if @tree.is_alias(point) { fail TableError.occupied(at) }
   id = LayerId(@layers_made)
-  layer = Layer { id, store, root: parse_downward(root), access }
+  layer = Layer { id, store, root: parse_downward(root), access, markers: parse_markers(markers) }
   var level = 0
   if beneath is some(upper) {
     (upper_point, upper_level) = @tree.find_layer(upper) else fail TableError.layer_not_there(at)
@@ -92,6 +95,12 @@ pub fn Table.mount(
   @tree.add_layer(point, level, layer)
   @layers_made += 1
   id
+}
+
+fn parse_markers(texts: [Text]) -> PathMap<Marker> fails PathError {
+  var markers = PathMap<Marker>.new()
+  for text in texts { markers.put(parse_downward(text), Marker {}) }
+  markers
 }
 
 // Removes a layer and its hidden markers. Returns false if it was already gone.
@@ -179,6 +188,12 @@ pub fn Table.unhide(edit self, layer: LayerId, path: Str) fails PathError | Tabl
   }
 
   if not @tree.set_marker(layer, @tree.parse(path), false) { fail TableError.layer_not_there(path) }
+}
+
+// Returns a layer's hidden markers as mount takes them, sorted by bytes, or none if it's gone.
+pub fn Table.markers(self, layer: LayerId) -> List<Text>? {
+  (point, level) = try @tree.find_layer(layer)
+  @tree.stack_at(point)[level].markers.entries.map((path, _) => inner_text(path)).sorted()
 }
 
 // Returns the stored item to read for a path, or none if there's nothing to read.

@@ -1,7 +1,7 @@
 // What each change does to a set of mounts and aliases, and what it leaves alone, for claims to
 // use.
 
-import ./paths { Name }
+import ./paths { Name, walked }
 import ./points { Points, inside_mount, real_path }
 import ./stack { Layer, LayerId }
 
@@ -22,6 +22,13 @@ pub spec fn has_extra(longer: [Layer], shorter: [Layer], level: Int) -> Bool {
     and longer.size == shorter.size + 1
     and identical(longer[..level], shorter[..level])
     and identical(longer[level + 1..], shorter[level..])
+}
+
+// Whether a layer has a marker on each of these paths, and no others.
+pub spec fn has_just_markers(layer: Layer, paths: [Text]) -> Bool {
+  every key: List<Name> {
+    layer.markers.entries.has(key) == any path in paths { key == walked(path.parts('/')) }
+  }
 }
 
 // Whether the only change is that a layer of the mount that serves a path now has a marker there,

@@ -457,8 +457,8 @@ pub fn Tree.remove_layer(edit self, at: [Name], level: Size) {
   if stack.is_empty() { @remove_point(at) }
 }
 
-fn Tree.stack_at(self, at: [Name]) -> edit List<Layer> {
-  some(:mount(stack)) = edit @points.get(at) else panic("layers are only changed at a mount")
+pub fn Tree.stack_at(self, at: [Name]) -> edit List<Layer> {
+  some(:mount(stack)) = edit @points.get(at) else panic("layers are only looked for at a mount")
   stack
 }
 

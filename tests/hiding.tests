@@ -52,3 +52,49 @@ test "a marker is refused where its layer doesn't serve the path" {
   expect world.table.hide(outer, path) fails :layer_not_there(_)
   expect world.table.unhide(outer, path) fails :layer_not_there(_)
 }
+
+test "a layer lists its markers once each, from its mount point, sorted by bytes" {
+  var world = World([])
+  other = world.table.mount("/m", "base")
+  patch = world.table.mount("/m", "patch", root: "v1")
+  world.table.alias("/link", "/m/a")
+  for path in ["/m/é", "/m/a/b", "/link/b", "/m/a-b", "/m", "/m/Z", "/m/gone"] {
+    world.table.hide(patch, path)
+  }
+
+  world.table.unhide(patch, "/m/gone")
+  expect world.table.markers(patch) == ["", "Z", "a-b", "a/b", "é"]
+  expect world.table.markers(other) == []
+  world.table.unmount(patch)
+  expect world.table.markers(patch) is none
+}
+
+test "a layer is mounted with markers, which are read as a root is" {
+  var world = World(["base:a", "base:b", "base:d/c", "base:d/e"])
+  world.table.mount("/m", "base")
+  patch = world.table.mount("/m", "patch", markers: ["/d//./c/", "a", "d/c"])
+  expect world.table.markers(patch) == ["a", "d/c"]
+  expect world.list("/m") == "b d/" and world.list("/m/d") == "e"
+  world.table.mount("/m", "blank", markers: [""])
+  expect world.kind_at("/m") is none
+}
+
+test "a mount accepts a marker that a deeper mount or an alias covers" {
+  var world = World(["base:deep/a", "base:link/a", "other:a"])
+  world.table.mount("/m", "base")
+  deep = world.table.mount("/m/deep", "other")
+  world.table.alias("/m/link", "/m/deep")
+  world.table.mount("/m", "patch", markers: ["deep/a", "link/a"])
+  expect world.read("/m/deep/a") == "other:a" and world.read("/m/link/a") == "other:a"
+  world.table.unmount(deep)
+  world.table.unalias("/m/link")
+  expect world.list("/m/deep") == "" and world.list("/m/link") == ""
+}
+
+test "one bad marker refuses the whole mount" {
+  var world = World(["base:a", "patch:b"])
+  world.table.mount("/", "base")
+  expect world.table.mount("/", "patch", markers: ["a", "d/../a"]) fails :escapes("d/../a")
+  expect world.table.mount("/new", "patch", markers: ["a\\b"]) fails :bad_name("a\\b")
+  expect world.list("/") == "a"
+}

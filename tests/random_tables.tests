@@ -88,14 +88,17 @@ fn Trial.mount(edit self) {
     return
   }
 
+  markers = List.filled_by(@rng.below(4) / 2, _ => @path(3))
   id = @world.table.mount(
     at,
     store,
     if is_writable { :writable } else { :read_only },
     root,
     beneath,
+    markers,
   )
-  @model.sheets.insert(position, Sheet { id, at, store, root, is_writable, hidden: Set() })
+  hidden = Set.of(markers.map(marker => at + marker))
+  @model.sheets.insert(position, Sheet { id, at, store, root, is_writable, hidden })
 }
 
 fn Trial.alias(edit self) {
@@ -145,6 +148,14 @@ test "reads and listings agree with the model" (seed: u64) {
     } else {
       expect world.entries(path) is none
     }
+  }
+}
+
+test "each layer lists the model's markers" (seed: u64) {
+  Trial { world, model, .. } = Trial(seed)
+  for sheet in model.sheets {
+    expected = sheet.hidden.map(path => copy path[sheet.at.size..].trim_prefix("/"))
+    expect world.table.markers(sheet.id) == expected.sorted()
   }
 }
 
