@@ -11,6 +11,8 @@ pub module
 import ./src/changes { differ_only_at, has_extra, has_just_markers, layers_at, sets_marker }
 import ./src/path_map { PathMap }
 import ./src/paths { Name, inner_text, parse_downward, virtual_text, walked }
+import ./src/plan
+import ./src/planning
 import ./src/points { Points, is_refused }
 import ./src/reverse { reads }
 import ./src/stack { Layer, Marker, is_in_write_layer, is_read_only, meets_file, write_would_show }
@@ -22,7 +24,12 @@ pub type Entry = stack.Entry
 pub type Item = stack.Item
 pub type Kind = stack.Kind
 pub type LayerId = stack.LayerId
+pub type Location = plan.Location
+pub type NewMarker = plan.NewMarker
 pub type PathError = paths.PathError
+pub type Plan = plan.Plan
+pub type PlanError = planning.PlanError
+pub type Step = plan.Step
 pub type WriteError = stack.WriteError
 
 // Why the table refused a change.
@@ -282,6 +289,18 @@ pub fn Table.resolve_write<E>(
   place = @tree.place_of(path)
   if kind == :file and not place.branches.is_empty() { fail WriteError.folder_in_way }
   stack.destination(place.stack, place.inside, kind, kind_of)
+}
+
+// Returns how to remove a path. A folder that lists anything is refused unless whole_tree is set.
+// entries_of is as for list.
+pub fn Table.plan_remove<E>(
+  self,
+  path: Str,
+  kind_of: fn(Str, Str) -> Kind? fails E,
+  entries_of: fn(Str, Str) -> List<Entry> fails E,
+  whole_tree: Bool = false,
+) -> Plan fails PathError | PlanError | E {
+  planning.removal(@tree, @tree.parse(path), whole_tree, kind_of, entries_of)
 }
 
 // Says what's at a virtual path. A path that leads to a mount or an alias is always a folder, even

@@ -41,7 +41,7 @@ pub data Layer {
 
 pub data Marker {}
 
-fn Layer.inner_path(self, path: [Name]) -> Text { inner_text(@root + path) }
+pub fn Layer.inner_path(self, path: [Name]) -> Text { inner_text(@root + path) }
 
 pub fn Layer.item(self, path: [Name], kind: Kind) -> Item {
   Item { store: @store, path: @inner_path(path), kind, layer: @id }
@@ -51,7 +51,8 @@ pub spec fn Layer.provides(self, item: Item, path: [Name]) -> Bool {
   item.layer == @id and item.store == @store and item.path == (@root + path).join("/")
 }
 
-fn Layer.kind_at<E>(self, path: [Name], kind_of: fn(Str, Str) -> Kind? fails E) -> Kind? fails E {
+pub fn Layer.kind_at<E>(self, path: [Name], kind_of: fn(Str, Str) -> Kind? fails E) -> Kind?
+    fails E {
   claim every inner: Text {
     if succeeds and inner == (@root + path).join("/") and kind_of(@store, inner) returns kind {
       result == kind
@@ -66,7 +67,7 @@ spec fn Layer.is_marked(self, path: [Name]) -> Bool {
   any size in 0..=path.size { @markers.entries.has(path[..size]) }
 }
 
-fn Layer.hides(self, path: [Name]) -> Bool {
+pub fn Layer.hides(self, path: [Name]) -> Bool {
   claim result == @is_marked(path)
 
   @markers.deepest(path) is not none
@@ -309,6 +310,9 @@ spec fn is_apart(root: [Name], path: [Name], written: [Name], kind: Kind) -> Boo
     and (kind == :folder or every size in 0..path.size { root + path[..size] != written })
 }
 
+// Returns the level of the highest writable layer.
+pub fn write_level(stack: [Layer]) -> Size? { stack.find_where(layer => layer.access == :writable) }
+
 // Returns the path's place in the highest writable layer, as long as what's written there would
 // show, and wouldn't conceal something of the other kind.
 pub fn destination<E>(
@@ -344,7 +348,7 @@ pub fn destination<E>(
   }
 
   if stack.is_empty() { fail :not_mounted }
-  level = stack.find_where(layer => layer.access == :writable) else fail :read_only
+  level = write_level(stack) else fail :read_only
   layer = stack[level]
   inner = layer.root + path
 
@@ -367,8 +371,11 @@ pub fn destination<E>(
 }
 
 // Whether a layer has a copy, a marker or a file that keeps lower copies of a path from showing.
-fn any_conceals<E>(layers: [Layer], path: [Name], kind_of: fn(Str, Str) -> Kind? fails E) -> Bool
-    fails E {
+pub fn any_conceals<E>(
+  layers: [Layer],
+  path: [Name],
+  kind_of: fn(Str, Str) -> Kind? fails E,
+) -> Bool fails E {
   claim if succeeds {
     result != every layer in layers {
       layer.kind_at(path, kind_of) returns none

@@ -135,6 +135,11 @@ fn Tree.reaches_point(self, path: [Name]) -> Bool {
   aliases_loop()
 }
 
+// Whether a path is a point or leads to one, either as it's written or through aliases.
+pub fn Tree.is_busy(self, path: [Name]) -> Bool {
+  @reaches_point(path) or not @locate(path).branches.is_empty()
+}
+
 // Whether the text of a path leads to a place, once its "." and ".." and its aliases are followed.
 pub spec fn Tree.leads_to(self, path: Str, place: Place) -> Bool {
   any names: List<Name> {

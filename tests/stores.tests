@@ -1,5 +1,6 @@
 // Stores in memory, for the tests to mount.
 
+import ../src/plan { Location, Step }
 import ../src/stack { Entry, Kind }
 
 // Each key is a store and a path inside it.
@@ -33,6 +34,21 @@ pub fn Stores.entries_of(self, store: Str, folder: Str) -> List<Entry> {
     if owner != store or path == "" or parent_of(path) != folder { return none }
     Entry { name: path.cut_last('/').1 else path, kind }
   })
+}
+
+// Takes a step of a plan, and fails the test if an ordinary disk would refuse it.
+pub fn Stores.take_step(edit self, step: Step) {
+  match step {
+    :remove(at) => {
+      expect @kind_of(at.store, at.path) is not none
+      @kinds.retain(((store, path), _) => not holds(at, store, path))
+    }
+  }
+}
+
+// Whether an item is at a location or somewhere under it.
+pub fn holds(at: Location, store: Str, path: Str) -> Bool {
+  store == at.store and (at.path == "" or "{path}/".starts_with("{at.path}/"))
 }
 
 fn parent_of(path: Str) -> Str {

@@ -1,6 +1,6 @@
 // A table together with its stores, with answers as short texts that tests can compare.
 
-import overlay { Destination, Entry, Kind, Table, WriteError }
+import overlay { Destination, Entry, Kind, Location, Plan, Table, WriteError }
 import ./stores { Stores }
 
 pub data World { table: Table, stores: Stores }
@@ -49,3 +49,36 @@ pub fn World.write(edit self, path: Str, kind: Kind = :file) -> Text {
 pub fn World.names_of(self, store: Str, path: Str) -> List<Text> {
   @table.names_of(store, path, (owner, inner) => @stores.kind_of(owner, inner))
 }
+
+pub fn World.plan_remove(self, path: Str, whole_tree: Bool = false) -> Plan {
+  @table.plan_remove(
+    path,
+    (store, inner) => @stores.kind_of(store, inner),
+    (store, inner) => @stores.entries_of(store, inner),
+    whole_tree,
+  )
+}
+
+// Removes a path, and returns what that took, such as "remove a:b, hide /b".
+pub fn World.remove(edit self, path: Str, whole_tree: Bool = false) -> Text {
+  @carry_out(@plan_remove(path, whole_tree))
+}
+
+pub fn World.carry_out(edit self, plan: Plan) -> Text {
+  var done = List<Text>()
+  for step in plan.steps {
+    @stores.take_step(step)
+    done.push(match step {
+      :remove(at) => "remove {shown(at)}"
+    })
+  }
+
+  if plan.marker is some(marker) {
+    @table.hide(marker.layer, marker.path)
+    done.push("hide {marker.path}")
+  }
+
+  done.join(", ")
+}
+
+fn shown(at: Location) -> Text { "{at.store}:{at.path}" }
