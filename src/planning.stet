@@ -2,7 +2,7 @@
 
 import ./paths { Name, virtual_text }
 import ./plan { Location, NewMarker, Plan, Step }
-import ./stack { Entry, Kind, Layer, any_conceals, find, merge, write_level }
+import ./stack { Entry, Kind, Layer, Version, find, merge, versions_of, write_level }
 import ./tree { Place, Tree }
 
 // Why there's no plan. If several apply, the first is given.
@@ -30,18 +30,18 @@ pub fn removal<E>(
   place = tree.locate(names)
   stack = place.stack
   path = place.inside
-  item = find(stack, path, kind_of) else fail :not_found
+  shown = versions_of(stack, path, kind_of).first() else fail :not_found
   level = write_level(stack) else fail :read_only
-  if item.kind == :folder and not is_whole_tree {
+  if shown.kind == :folder and not is_whole_tree {
     if not merge(stack, path, kind_of, entries_of).is_empty() { fail :not_empty }
   }
 
   if has_overlap(stack, level, path, path) { fail :overlap }
-  if is_pinned(stack, level, path, item.kind, kind_of) { fail :shadowed }
+  if is_pinned(stack, level, path, shown, kind_of) { fail :shadowed }
 
   layer = stack[level]
   var steps = List<Step>()
-  if layer.kind_at(path, kind_of) is not none {
+  if shown.level == level {
     steps.push(:remove(Location { store: layer.store, path: layer.inner_path(path) }))
   }
 
@@ -66,14 +66,13 @@ fn is_pinned<E>(
   stack: [Layer],
   level: Size,
   path: [Name],
-  kind: Kind,
+  shown: Version,
   kind_of: fn(Str, Str) -> Kind? fails E,
 ) -> Bool fails E {
-  uppers = stack[..level]
-  if any_conceals(uppers, path, kind_of) { return true }
-  kind == :folder
+  if shown.level < level { return true }
+  shown == Version { level, kind: :folder }
     and any_marker_under(
-      uppers,
+      stack[..level],
       path,
       rest => stack[level].kind_at(path + rest, kind_of) is not none,
     )

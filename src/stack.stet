@@ -239,6 +239,31 @@ fn any_file_on_way<E>(layers: [Layer], path: [Name], kind_of: fn(Str, Str) -> Ki
   layers.any(layer => layer.has_file_on_way(path, kind_of))
 }
 
+// One layer's copy of a path.
+pub data Version { level: Size, kind: Kind }
+
+// Returns a path's copies from the highest down, as far as a marker or a file that conceals the
+// rest. The first is the one that shows. If that's a folder, the other folders are merged with it.
+pub fn versions_of<E>(
+  stack: [Layer],
+  path: [Name],
+  kind_of: fn(Str, Str) -> Kind? fails E,
+) -> List<Version> fails E {
+  var versions = List<Version>()
+  for level, layer in stack {
+    if layer.kind_at(path, kind_of) is some(kind) {
+      versions.push(Version { level, kind })
+      if kind == :file { break }
+    } else if layer.has_file_on_way(path, kind_of) {
+      break
+    }
+
+    if layer.hides(path) { break }
+  }
+
+  versions
+}
+
 // Returns the names that find would find in a folder. It asks each layer for one listing, and asks
 // nothing about each name.
 pub fn merge<E>(
@@ -248,22 +273,16 @@ pub fn merge<E>(
   entries_of: fn(Str, Str) -> List<Entry> fails E,
 ) -> Map<Name, Kind> fails E {
   var merged = Map<Name, Kind>()
-  for level, layer in stack {
-    inner = layer.inner_path(folder)
-    match kind_of(layer.store, inner) {
-      some(:file) => break
-      none => if layer.has_file_on_way(folder, kind_of) { break }
-      some(:folder) => for entry in entries_of(layer.store, inner) {
-        // No path can reach a name such as "..", so it isn't part of the tree.
-        name = Name.of(entry.name) else continue
-        if merged.has(name) { continue }
-        path = folder + [name]
-        if not stack[..level].any(upper => upper.hides(path)) { merged[name] = entry.kind }
-      }
+  for version in versions_of(stack, folder, kind_of) {
+    if version.kind == :file { break }
+    layer = stack[version.level]
+    for entry in entries_of(layer.store, layer.inner_path(folder)) {
+      // No path can reach a name such as "..", so it isn't part of the tree.
+      name = Name.of(entry.name) else continue
+      if merged.has(name) { continue }
+      path = folder + [name]
+      if not stack[..version.level].any(upper => upper.hides(path)) { merged[name] = entry.kind }
     }
-
-    // Each lower name would be dropped anyway, so this only saves listing them.
-    if layer.hides(folder) { break }
   }
 
   merged
@@ -371,11 +390,8 @@ pub fn destination<E>(
 }
 
 // Whether a layer has a copy, a marker or a file that keeps lower copies of a path from showing.
-pub fn any_conceals<E>(
-  layers: [Layer],
-  path: [Name],
-  kind_of: fn(Str, Str) -> Kind? fails E,
-) -> Bool fails E {
+fn any_conceals<E>(layers: [Layer], path: [Name], kind_of: fn(Str, Str) -> Kind? fails E) -> Bool
+    fails E {
   claim if succeeds {
     result != every layer in layers {
       layer.kind_at(path, kind_of) returns none
