@@ -303,6 +303,19 @@ pub fn Table.plan_remove<E>(
   planning.removal(@tree, @tree.parse(path), whole_tree, kind_of, entries_of)
 }
 
+// Returns how to give a file or a whole tree a new path in the same mount. It makes any missing
+// parents, and may replace a file with a file. entries_of is as for list, but a folder that was
+// found in a listing is listed without asking kind_of.
+pub fn Table.plan_rename<E>(
+  self,
+  old_path: Str,
+  new_path: Str,
+  kind_of: fn(Str, Str) -> Kind? fails E,
+  entries_of: fn(Str, Str) -> List<Entry> fails E,
+) -> Plan fails PathError | PlanError | E {
+  planning.renaming(@tree, @tree.parse(old_path), @tree.parse(new_path), kind_of, entries_of)
+}
+
 // Says what's at a virtual path. A path that leads to a mount or an alias is always a folder, even
 // if no store has one there for resolve to return.
 pub fn Table.kind_at<E>(self, path: Str, kind_of: fn(Str, Str) -> Kind? fails E) -> Kind?

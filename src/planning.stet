@@ -1,16 +1,24 @@
 // Works out how to remove or rename a path by changing only its mount's highest writable layer.
 
 import ./paths { Name, virtual_text }
-import ./plan { Location, NewMarker, Plan, Step }
-import ./stack { Entry, Kind, Layer, Version, find, merge, versions_of, write_level }
+import ./plan { NewMarker, Plan, Step, location }
+import ./stack {
+  Entry, Kind, Layer, Version, any_conceals, find, is_way_blocked, merge, stored_kind, versions_of,
+  write_level,
+}
+import ./subtree { items_beneath }
 import ./tree { Place, Tree }
 
 // Why there's no plan. If several apply, the first is given.
 pub table PlanError | message: Str {
   busy              | "that's a mount or an alias, or leads to one"
   not_found         | "nothing is there"
+  other_mount       | "the new path isn't in the same mount"
   read_only         | "that mount has no writable layer"
   not_empty         | "that folder isn't empty"
+  under_itself      | "the new path is under the old one"
+  taken             | "something is at the new path, and only a file can replace a file"
+  file_in_way       | "there's a file on the way to the new path"
   overlap           | "another layer of the mount uses that part of the writable layer's store"
   shadowed          | "a read-only layer above is in the way"
 }
@@ -42,10 +50,77 @@ pub fn removal<E>(
   layer = stack[level]
   var steps = List<Step>()
   if shown.level == level {
-    steps.push(:remove(Location { store: layer.store, path: layer.inner_path(path) }))
+    steps.push(:remove(location(layer.store, layer.root + path)))
   }
 
   Plan { steps, marker: marker_for(place, level, kind_of) }
+}
+
+pub fn renaming<E>(
+  tree: Tree,
+  old_names: [Name],
+  new_names: [Name],
+  kind_of: fn(Str, Str) -> Kind? fails E,
+  entries_of: fn(Str, Str) -> List<Entry> fails E,
+) -> Plan fails PlanError | E {
+  if tree.is_busy(old_names) or tree.is_busy(new_names) { fail :busy }
+  place = tree.locate(old_names)
+  new_place = tree.locate(new_names)
+  stack = place.stack
+  source = place.inside
+  target = new_place.inside
+  versions = versions_of(stack, source, kind_of)
+  shown = versions.first() else fail :not_found
+  if new_place.stack.is_empty() or new_place.point != place.point { fail :other_mount }
+  level = write_level(stack) else fail :read_only
+  if target == source { return Plan { steps: [], marker: none } }
+  if target.starts_with(source) { fail :under_itself }
+  if find(stack, target, kind_of) is some(item)
+      and (item.kind == :folder or shown.kind == :folder) {
+    fail :taken
+  }
+
+  if is_way_blocked(stack, level, target, kind_of) { fail :file_in_way }
+  for changed in [source[..], target[..]] {
+    if has_overlap(stack, level, changed, source) or has_overlap(stack, level, changed, target) {
+      fail :overlap
+    }
+  }
+
+  if is_pinned(stack, level, source, shown, kind_of) { fail :shadowed }
+  if conceals_arrival(stack, level, source, shown.kind, target, kind_of) { fail :shadowed }
+
+  layer = stack[level]
+  inner = layer.root + target
+  var steps = List<Step>()
+  for size in count_parents(layer.store, inner, kind_of)..inner.size {
+    steps.push(:make_folder(location(layer.store, inner[..size])))
+  }
+
+  if shown.level == level {
+    steps.push(:move(location(layer.store, layer.root + source), location(layer.store, inner)))
+  }
+
+  for found in items_beneath(stack, level, source, versions, entries_of) {
+    lower = stack[found.shown.level]
+    to = location(layer.store, inner + found.rest)
+    steps.push(match found.shown.kind {
+      :folder => :make_folder(to)
+      :file => :copy_file(location(lower.store, lower.root + source + found.rest), to)
+    })
+  }
+
+  Plan { steps, marker: marker_for(place, level, kind_of) }
+}
+
+// Counts the folders on the way to a path that a store already has, starting with its top.
+fn count_parents<E>(store: Str, inner: [Name], kind_of: fn(Str, Str) -> Kind? fails E) -> Size
+    fails E {
+  for size in 0..inner.size {
+    if stored_kind(store, inner[..size], kind_of) is none { return size }
+  }
+
+  inner.size
 }
 
 // Whether a change to the writable layer at one path could change another layer at a second.
@@ -76,6 +151,21 @@ fn is_pinned<E>(
       path,
       rest => stack[level].kind_at(path + rest, kind_of) is not none,
     )
+}
+
+// Whether a layer above the writable one would conceal anything that a rename brings to its target.
+fn conceals_arrival<E>(
+  stack: [Layer],
+  level: Size,
+  source: [Name],
+  kind: Kind,
+  target: [Name],
+  kind_of: fn(Str, Str) -> Kind? fails E,
+) -> Bool fails E {
+  uppers = stack[..level]
+  if any_conceals(uppers, target, kind_of) { return true }
+  kind == :folder
+    and any_marker_under(uppers, target, rest => find(stack, source + rest, kind_of) is not none)
 }
 
 // Whether a marker in a folder passes a test, which is given its path from that folder.

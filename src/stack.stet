@@ -96,7 +96,7 @@ fn Layer.has_file_on_way<E>(self, path: [Name], kind_of: fn(Str, Str) -> Kind? f
   false
 }
 
-fn stored_kind<E>(store: Str, inner: [Name], kind_of: fn(Str, Str) -> Kind? fails E) -> Kind?
+pub fn stored_kind<E>(store: Str, inner: [Name], kind_of: fn(Str, Str) -> Kind? fails E) -> Kind?
     fails E {
   claim every path: Text {
     if succeeds and path == inner.join("/") and kind_of(store, path) returns kind { result == kind }
@@ -376,9 +376,7 @@ pub fn destination<E>(
     fail if kind == :file { :folder_in_way } else { :file_in_way }
   }
 
-  if shows_file_on_way(stack, path, kind_of) or not can_make_way(layer.store, inner, kind_of) {
-    fail :file_in_way
-  }
+  if is_way_blocked(stack, level, path, kind_of) { fail :file_in_way }
 
   uppers = stack[..level]
   if any_conceals(uppers, path, kind_of) { fail :shadowed }
@@ -389,9 +387,23 @@ pub fn destination<E>(
   Destination { store: layer.store, path: inner_text(inner), layer: layer.id, current }
 }
 
+// Whether a file, in view or in a layer's store, is where a write to that layer needs a folder.
+pub fn is_way_blocked<E>(
+  stack: [Layer],
+  level: Size,
+  path: [Name],
+  kind_of: fn(Str, Str) -> Kind? fails E,
+) -> Bool fails E {
+  shows_file_on_way(stack, path, kind_of)
+    or not can_make_way(stack[level].store, stack[level].root + path, kind_of)
+}
+
 // Whether a layer has a copy, a marker or a file that keeps lower copies of a path from showing.
-fn any_conceals<E>(layers: [Layer], path: [Name], kind_of: fn(Str, Str) -> Kind? fails E) -> Bool
-    fails E {
+pub fn any_conceals<E>(
+  layers: [Layer],
+  path: [Name],
+  kind_of: fn(Str, Str) -> Kind? fails E,
+) -> Bool fails E {
   claim if succeeds {
     result != every layer in layers {
       layer.kind_at(path, kind_of) returns none

@@ -39,11 +39,36 @@ pub fn Stores.entries_of(self, store: Str, folder: Str) -> List<Entry> {
 // Takes a step of a plan, and fails the test if an ordinary disk would refuse it.
 pub fn Stores.take_step(edit self, step: Step) {
   match step {
-    :remove(at) => {
-      expect @kind_of(at.store, at.path) is not none
-      @kinds.retain(((store, path), _) => not holds(at, store, path))
+    :make_folder(at) => @put(at, :folder)
+    :copy_file(source, target) => {
+      expect @kind_of(source.store, source.path) == :file
+      @put(target, :file)
     }
+    :move(source, target) => {
+      expect source.store == target.store and not holds(source, target.store, target.path)
+      for (rest, kind) in @take_tree(source) {
+        @put(Location { ..target, path: target.path + rest }, kind)
+      }
+    }
+    :remove(at) => _ = @take_tree(at)
   }
+}
+
+fn Stores.put(edit self, at: Location, kind: Kind) {
+  expect at.path == "" or @kind_of(at.store, parent_of(at.path)) == :folder
+  if @kind_of(at.store, at.path) is some(replaced) { expect replaced == :file and kind == :file }
+  @kinds[(at.store, at.path)] = kind
+}
+
+// Removes an item and all that's in it, and returns the rest of each one's path, in order.
+fn Stores.take_tree(edit self, at: Location) -> List<(Text, Kind)> {
+  taken: List<(Text, Kind)> = @kinds.filter_map(((store, path), kind) => {
+    if holds(at, store, path) { (copy path[at.path.size..], kind) } else { none }
+  })
+
+  expect not taken.is_empty()
+  @kinds.retain(((store, path), _) => not holds(at, store, path))
+  taken.sorted_by(item => item.0[..])
 }
 
 // Whether an item is at a location or somewhere under it.

@@ -59,9 +59,22 @@ pub fn World.plan_remove(self, path: Str, whole_tree: Bool = false) -> Plan {
   )
 }
 
+pub fn World.plan_rename(self, old_path: Str, new_path: Str) -> Plan {
+  @table.plan_rename(
+    old_path,
+    new_path,
+    (store, inner) => @stores.kind_of(store, inner),
+    (store, inner) => @stores.entries_of(store, inner),
+  )
+}
+
 // Removes a path, and returns what that took, such as "remove a:b, hide /b".
 pub fn World.remove(edit self, path: Str, whole_tree: Bool = false) -> Text {
   @carry_out(@plan_remove(path, whole_tree))
+}
+
+pub fn World.rename(edit self, old_path: Str, new_path: Str) -> Text {
+  @carry_out(@plan_rename(old_path, new_path))
 }
 
 pub fn World.carry_out(edit self, plan: Plan) -> Text {
@@ -69,6 +82,9 @@ pub fn World.carry_out(edit self, plan: Plan) -> Text {
   for step in plan.steps {
     @stores.take_step(step)
     done.push(match step {
+      :make_folder(at) => "make {shown(at)}"
+      :copy_file(source, target) => "copy {shown(source)} {shown(target)}"
+      :move(source, target) => "move {shown(source)} {shown(target)}"
       :remove(at) => "remove {shown(at)}"
     })
   }
