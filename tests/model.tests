@@ -48,7 +48,8 @@ fn Model.leads_to_point(self, path: Str) -> Bool {
   @forms(path).any(form => @points().any(point => point != form and is_within(point, form)))
 }
 
-pub fn Model.item(self, stores: Stores, path: Str) -> Item? {
+// All that the mount that serves a path would show, if there were no deeper mounts or aliases.
+pub fn Model.picture(self, stores: Stores, path: Str) -> Map<Text, Item> {
   var picture = Map<Text, Item>()
   for sheet in @sheets_for(path) {
     picture.retain((painted, _) => not sheet.hidden.any(marker => is_within(painted, marker)))
@@ -61,6 +62,11 @@ pub fn Model.item(self, stores: Stores, path: Str) -> Item? {
     }
   }
 
+  picture
+}
+
+pub fn Model.item(self, stores: Stores, path: Str) -> Item? {
+  picture = @picture(stores, path)
   item = try picture.get(@real_path(path))
   if item.kind == :file and @leads_to_point(path) { none } else { item }
 }

@@ -1,6 +1,6 @@
 // Builds tables by random steps, and compares each answer with the model's.
 
-import overlay { Entry, Kind, LayerId }
+import overlay { Access, Entry, Kind, LayerId }
 import random
 import ./model { Model, Sheet }
 import ./world { World }
@@ -9,7 +9,7 @@ import ./world { World }
 const names: List<Text> = ["a", "ab"]
 const store_names: List<Text> = ["x", "y", "z"]
 
-fn paths_to_depth(depth: Int) -> List<Text> {
+pub fn paths_to_depth(depth: Int) -> List<Text> {
   var paths: List<Text> = [""]
   if depth > 0 {
     for rest in paths_to_depth(depth - 1) {
@@ -20,9 +20,9 @@ fn paths_to_depth(depth: Int) -> List<Text> {
   paths
 }
 
-type Trial { rng: random.Rng, world: World, model: Model = Model {} }
+pub data Trial { rng: random.Rng, world: World, model: Model = Model {} }
 
-fn Trial.new(seed: u64) -> Trial {
+pub fn Trial.new(seed: u64) -> Trial {
   var trial = Trial { rng: random.new(seed), world: World([]) }
   for _ in 0..14 {
     store = trial.pick(store_names)
@@ -34,13 +34,38 @@ fn Trial.new(seed: u64) -> Trial {
   trial
 }
 
+// Most random tables have little in each mount. This one has a tall stack of fuller stores at /m,
+// which some layers share, and an alias /n of /m/a.
+pub fn Trial.stacked(seed: u64) -> Trial {
+  var trial = Trial { rng: random.new(seed), world: World([]) }
+  for level in 0..2 + trial.rng.below(3) {
+    store = "{if trial.rng.below(6) == 0 { 0 } else { level }}"
+    root = if trial.rng.below(3) == 0 { trial.path(2) } else { "" }
+    for _ in 0..trial.rng.below(if level < 2 { 7 } else { 2 }) {
+      path = "{root}{trial.path(2)}/{trial.pick(names)}"
+      _ = trial.world.stores.create(store, path[1..], trial.kind())
+    }
+
+    is_writable = level == 1 or trial.rng.below(4) == 0
+    access: Access = if is_writable { :writable } else { :read_only }
+    markers = List.filled_by(trial.rng.below(3), _ => "{trial.path(2)}{trial.path(1)}/a")
+    id = trial.world.table.mount("/m", store, access, root, markers: markers)
+    hidden = Set.of(markers.map(marker => "/m{marker}"))
+    trial.model.sheets.push(Sheet { id, at: "/m", store, root, is_writable, hidden })
+  }
+
+  trial.world.table.alias("/n", "/m/a")
+  trial.model.aliases["/n"] = "/m/a"
+  trial
+}
+
 fn Trial.pick(edit self, choices: [Text]) -> Text { choices[@rng.below(choices.size)] }
 
 fn Trial.kind(edit self) -> Kind {
   if @rng.below(3) == 0 { :folder } else { :file }
 }
 
-fn Trial.path(edit self, max_depth: Int) -> Text {
+pub fn Trial.path(edit self, max_depth: Int) -> Text {
   var path = ""
   for _ in 0..@rng.below(max_depth + 1) { path.add("/{@pick(names)}") }
   path

@@ -132,3 +132,12 @@ test "a rename copies a name once, and leaves those that no path could reach" {
   world.table = table
   expect world.carry_out(plan) == "make user:e, copy archive:d/ok user:e/ok, hide /d"
 }
+
+test "what's beneath a file or another layer's marker stays behind, deep in a tree" {
+  var world = World(["base:d/e/a", "base:d/f/a", "base:d/f/b", "middle:d/e", "user:d/e/b"])
+  for store in ["base", "middle"] { world.table.mount("/", store) }
+  world.table.mount("/", "empty", markers: ["d/f/a"])
+  world.table.mount("/", "user", :writable)
+  expect world.rename("/d", "/x")
+    == "move user:d user:x, make user:x/f, copy base:d/f/b user:x/f/b, hide /d"
+}

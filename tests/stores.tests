@@ -3,8 +3,12 @@
 import ../src/plan { Location, Step }
 import ../src/stack { Entry, Kind }
 
-// Each key is a store and a path inside it.
-pub data Stores { kinds: Map<(Text, Text), Kind> = Map() }
+// Each key is a store and a path inside it. A file's content is its own name, unless a step of a
+// plan put it there.
+pub data Stores {
+  kinds: Map<(Text, Text), Kind> = Map(),
+  contents: Map<(Text, Text), Text> = Map(),
+}
 
 // Takes items such as "base:maps/a.txt". One that ends in a slash is a folder.
 pub fn Stores.new(items: [Str]) -> Stores {
@@ -28,6 +32,12 @@ pub fn Stores.create(edit self, store: Str, path: Str, kind: Kind) -> Bool {
 
 pub fn Stores.kind_of(self, store: Str, path: Str) -> Kind? { @kinds.get((store, path)) }
 
+// Returns a file's content, or "/" for a folder.
+pub fn Stores.content_of(self, store: Str, path: Str) -> Text? {
+  if (try @kind_of(store, path)) == :folder { return "/" }
+  @contents.get((store, path)) else "{store}:{path}"
+}
+
 pub fn Stores.entries_of(self, store: Str, folder: Str) -> List<Entry> {
   expect @kind_of(store, folder) == :folder
   @kinds.filter_map(((owner, path), kind) => {
@@ -43,11 +53,14 @@ pub fn Stores.take_step(edit self, step: Step) {
     :copy_file(source, target) => {
       expect @kind_of(source.store, source.path) == :file
       @put(target, :file)
+      @copy_content(source, target)
     }
     :move(source, target) => {
       expect source.store == target.store and not holds(source, target.store, target.path)
       for (rest, kind) in @take_tree(source) {
-        @put(Location { ..target, path: target.path + rest }, kind)
+        moved = Location { ..target, path: target.path + rest }
+        @put(moved, kind)
+        @copy_content(Location { ..source, path: source.path + rest }, moved)
       }
     }
     :remove(at) => _ = @take_tree(at)
@@ -58,6 +71,11 @@ fn Stores.put(edit self, at: Location, kind: Kind) {
   expect at.path == "" or @kind_of(at.store, parent_of(at.path)) == :folder
   if @kind_of(at.store, at.path) is some(replaced) { expect replaced == :file and kind == :file }
   @kinds[(at.store, at.path)] = kind
+}
+
+fn Stores.copy_content(edit self, source: Location, target: Location) {
+  content = @contents.get((source.store, source.path)) else "{source.store}:{source.path}"
+  @contents[(target.store, target.path)] = content
 }
 
 // Removes an item and all that's in it, and returns the rest of each one's path, in order.
