@@ -10,12 +10,60 @@ fn kind_of(_store: Str, path: Str) -> Kind? {
 fn timed(
   title: Str,
   expected: Int,
-  work: fn() -> Int fails overlay.PathError | overlay.TableError | overlay.WriteError,
+  work: fn() -> Int fails overlay.PathError | overlay.PlanError | overlay.TableError | overlay.WriteError,
 ) {
   start = Clock.monotonic()
   count = work()
   if count != expected { panic("{title}: got {count}, and not {expected}") }
   Console.print("{(Clock.monotonic() - start).ms()} ms\t{title}")
+}
+
+// The old tree is in every store but the user's, and nothing is at the new path.
+fn old_kind_of(store: Str, path: Str) -> Kind? {
+  if path == "" or (store != "user" and path.starts_with("old")) {
+    kind_of(store, path)
+  } else {
+    none
+  }
+}
+
+fn numbered(count: Int, kind: Kind) -> List<Entry> {
+  List.filled_by(count, n => Entry { name: if kind == :file { "{n}.png" } else { "{n}" }, kind })
+}
+
+// Counts the steps that rename a tree that's in each of several lower layers.
+fn count_steps(layers: Int, entries_of: fn(Str, Str) -> List<Entry>) -> Int {
+  var table = Table()
+  for n in 0..layers { table.mount("/", "{n}") }
+  table.mount("/", "user", :writable, markers: List.filled_by(100_000, n => "old/gone/{n}"))
+  table.mount("/", "user", root: "patch", markers: List.filled_by(100_000, n => "other/{n}"))
+  table.plan_rename("/old", "/new", old_kind_of, entries_of).steps.size
+}
+
+fn time_plans() {
+  timed("renaming a folder of 100,000 files, each in 10 layers", 100_001, () => {
+    count_steps(10, (_, _) => numbered(100_000, :file))
+  })
+
+  timed("renaming 100,000 folders of one file, spread over 100 layers", 200_001, () => {
+    count_steps(100, (store, path) => if path == "old" {
+      List.filled_by(1_000, n => Entry { name: "{store}-{n}", kind: :folder })
+    } else {
+      numbered(1, :file)
+    })
+  })
+
+  timed("renaming 100,000 files, in a tree 200 folders deep", 100_200, () => {
+    count_steps(2, (_, path) => {
+      numbered(500, :file) + numbered(if path.count("/") < 199 { 1 } else { 0 }, :folder)
+    })
+  })
+
+  timed("mounting and listing 1,000,000 markers", 1_000_000, () => {
+    var table = Table()
+    user = table.mount("/", "user", markers: List.filled_by(1_000_000, n => "art/{n}.png"))
+    table.markers(user)?.size else 0
+  })
 }
 
 fn main() {
@@ -79,4 +127,6 @@ fn main() {
     for n in 0..1_000 { chain.alias("/{n + 1}", "/{n}") }
     chain.names_of("base", "a.png", kind_of).size
   })
+
+  time_plans()
 }

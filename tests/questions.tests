@@ -1,6 +1,6 @@
 // How the calls treat the functions that they're given. Each question may be a trip to a disk.
 
-import overlay { Entry, Kind, Table, WriteError }
+import overlay { Entry, Kind, PlanError, Table, WriteError }
 import ./world { World }
 
 type Call = read | write | kind | list | reverse
@@ -92,4 +92,73 @@ test "a listing fails if any layer's does" {
       [Entry { name: "a", kind: :file }]
     },
   ) fails Offline { question: failing }
+}
+
+type Change = remove | remove_tree | rename
+
+// Asks for a plan, and counts each question and each listing. One of them may be made to fail.
+fn make_plan(world: World, change: Change, path: Str, failing: Str? = none) -> List<(Text, Int)> {
+  var asked = Map<Text, Int>(), listed = Map<Text, Int>()
+  if change == :rename {
+    _ = world.table.plan_rename(
+      path,
+      "{path.cut_last('/').0}/b/c",
+      (store, inner) => kind_of(
+        world,
+        store,
+        inner,
+        question => note(edit asked, question, failing),
+      ),
+      (store, inner) => entries_of(
+        world,
+        store,
+        inner,
+        question => note(edit listed, question, failing),
+      ),
+    ) catch PlanError(_) {}
+  } else {
+    _ = world.table.plan_remove(
+      path,
+      (store, inner) => kind_of(
+        world,
+        store,
+        inner,
+        question => note(edit asked, question, failing),
+      ),
+      (store, inner) => entries_of(
+        world,
+        store,
+        inner,
+        question => note(edit listed, question, failing),
+      ),
+      whole_tree: change == :remove_tree,
+    ) catch PlanError(_) {}
+  }
+
+  asked.map((question, count) => (question, count)) + listed.map((folder, count) => (folder, count))
+}
+
+fn note(edit counts: Map<Text, Int>, question: Str, failing: Str?) {
+  if question == failing { fail Offline { question } }
+  counts.increment(question)
+}
+
+fn entries_of<E>(world: World, store: Str, inner: Str, ask: fn(Text) fails E) -> List<Entry>
+    fails E {
+  ask("list {store}:{inner}")
+  world.stores.entries_of(store, inner)
+}
+
+test "a plan asks each question a few times, and fails with any" (lines: [Line; 4], depth: Depth) {
+  var world = stack_of(lines)
+  path = "/a".repeat(depth)
+
+  // These markers are looked at, but are in the way of nothing.
+  world.table.mount("/", "top", markers: ["{path}/z", "{path.cut_last('/').0}/b/c/z"])
+  for change in Change.all {
+    for (question, count) in make_plan(world, change, path) {
+      expect count <= if question.starts_with("list") { 1 } else { 6 }
+      expect make_plan(world, change, path, question) fails Offline { question }
+    }
+  }
 }
