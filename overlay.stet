@@ -30,6 +30,7 @@ pub type PathError = paths.PathError
 pub type Plan = plan.Plan
 pub type PlanError = planning.PlanError
 pub type Step = plan.Step
+pub type Steps = plan.Steps
 pub type WriteError = stack.WriteError
 
 // Why the table refused a change.

@@ -1,7 +1,7 @@
 // Works out how to remove or rename a path by changing only its mount's highest writable layer.
 
 import ./paths { Name, virtual_text }
-import ./plan { NewMarker, Plan, Step, location }
+import ./plan { Action, NewMarker, Plan, make_plan }
 import ./stack {
   Entry, Kind, Layer, Version, any_conceals, find, is_way_blocked, merge, stored_kind, versions_of,
   write_level,
@@ -47,13 +47,8 @@ pub fn removal<E>(
   if has_overlap(stack, level, path, path) { fail :overlap }
   if is_pinned(stack, level, path, shown, kind_of) { fail :shadowed }
 
-  layer = stack[level]
-  var steps = List<Step>()
-  if shown.level == level {
-    steps.push(:remove(location(layer.store, layer.root + path)))
-  }
-
-  Plan { steps, marker: marker_for(place, level, kind_of) }
+  actions: List<Action> = if shown.level == level { [:remove] } else { [] }
+  make_plan(stack, level, path, path, actions, marker_for(place, level, kind_of))
 }
 
 pub fn renaming<E>(
@@ -73,7 +68,7 @@ pub fn renaming<E>(
   shown = versions.first() else fail :not_found
   if new_place.stack.is_empty() or new_place.point != place.point { fail :other_mount }
   level = write_level(stack) else fail :read_only
-  if target == source { return Plan { steps: [], marker: none } }
+  if target == source { return make_plan(stack, level, source, target, [], none) }
   if target.starts_with(source) { fail :under_itself }
   if find(stack, target, kind_of) is some(item)
       and (item.kind == :folder or shown.kind == :folder) {
@@ -90,27 +85,21 @@ pub fn renaming<E>(
   if is_pinned(stack, level, source, shown, kind_of) { fail :shadowed }
   if conceals_arrival(stack, level, source, shown.kind, target, kind_of) { fail :shadowed }
 
-  layer = stack[level]
-  inner = layer.root + target
-  var steps = List<Step>()
-  for size in count_parents(layer.store, inner, kind_of)..inner.size {
-    steps.push(:make_folder(location(layer.store, inner[..size])))
+  inner = stack[level].root + target
+  var actions = List<Action>()
+  for size in count_parents(stack[level].store, inner, kind_of)..inner.size {
+    actions.push(:make_parent(size))
   }
 
-  if shown.level == level {
-    steps.push(:move(location(layer.store, layer.root + source), location(layer.store, inner)))
-  }
-
-  for found in items_beneath(stack, level, source, versions, entries_of) {
-    lower = stack[found.shown.level]
-    to = location(layer.store, inner + found.rest)
-    steps.push(match found.shown.kind {
-      :folder => :make_folder(to)
-      :file => :copy_file(location(lower.store, lower.root + source + found.rest), to)
+  if shown.level == level { actions.push(:move) }
+  for found in take items_beneath(stack, level, source, versions, entries_of) {
+    actions.push(match found.shown.kind {
+      :folder => :make_folder(found.rest)
+      :file => :copy_file(found.shown.level, found.rest)
     })
   }
 
-  Plan { steps, marker: marker_for(place, level, kind_of) }
+  make_plan(stack, level, source, target, actions, marker_for(place, level, kind_of))
 }
 
 // Counts the folders on the way to a path that a store already has, starting with its top.

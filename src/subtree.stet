@@ -57,7 +57,7 @@ fn children<E>(
 
   listed.keys().sorted().filter_map(name => {
     // A marker on a folder above has already left its lower copies out of the parent's versions.
-    path = folder + [name]
+    path = copy folder + [name]
     lowest = stack.find_where(layer => layer.markers.entries.has(path)) else stack.size
     versions = listed[name].filter(version => version.level <= lowest)
     if versions.is_empty() { none } else { Node { rest: parent.rest + [name], versions } }

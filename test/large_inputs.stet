@@ -37,7 +37,7 @@ fn count_steps(layers: Int, entries_of: fn(Str, Str) -> List<Entry>) -> Int {
   for n in 0..layers { table.mount("/", "{n}") }
   table.mount("/", "user", :writable, markers: List.filled_by(100_000, n => "old/gone/{n}"))
   table.mount("/", "user", root: "patch", markers: List.filled_by(100_000, n => "other/{n}"))
-  table.plan_rename("/old", "/new", old_kind_of, entries_of).steps.size
+  table.plan_rename("/old", "/new", old_kind_of, entries_of).step_count()
 }
 
 fn time_plans() {

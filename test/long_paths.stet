@@ -2,7 +2,9 @@
 // not with its square. Each job here takes under a second, and would otherwise go far past its
 // limits.
 
-import overlay { Kind, LayerId, PathError, Table, TableError, WriteError }
+import overlay {
+  Entry, Kind, LayerId, Location, PathError, PlanError, Table, TableError, WriteError,
+}
 import tasks
 
 const limits = tasks.Limits { cpu: :total(10s), memory: 512 << 20 }
@@ -20,7 +22,7 @@ fn kind_of(_store: Str, path: Str) -> Kind? {
 
 fn passes(
   title: Str,
-  job: concurrent fn() -> Bool fails PathError | TableError | WriteError,
+  job: concurrent fn() -> Bool fails PathError | PlanError | TableError | WriteError,
 ) -> Bool {
   is_right = tasks.isolated(limits: limits, job) catch tasks.StopReport(report) {
     Console.print("{title}: {report}")
@@ -58,6 +60,26 @@ fn step_back_through_chain() -> Bool {
   table.resolve("/0" + "/a".repeat(6_000) + "/..".repeat(3_000), kind_of) is none
 }
 
+// The new path is in a step for each of its missing parents, and for each file that's copied.
+fn rename_tree_to_long_path() -> Bool {
+  var table = Table()
+  table.mount("/", "base")
+  table.mount("/", "user", :writable)
+  plan = table.plan_rename(
+    "/tree",
+    "{long_path()}/x",
+    (store, path) => if store == "base" and path == "tree" {
+      :folder
+    } else {
+      kind_of(store, path)
+    },
+    (_, _) => List.filled_by(100_000, n => Entry { name: "{n}", kind: :file }),
+  )
+
+  plan.step_count() == 200_001
+    and plan.steps().get(1) == :make_folder(Location { store: "user", path: "a/a" })
+}
+
 // Each place where a table can hold a long path, or layers that make a long write matter to others.
 type Shape =
   | plain
@@ -68,7 +90,20 @@ type Shape =
   | deeper_layer_above
   | deeper_layer_below
 
-type Call = read | write_file | write_folder | kind | list | reverse | hide | alias | mount
+type Call =
+  | read
+  | write_file
+  | write_folder
+  | kind
+  | list
+  | reverse
+  | hide
+  | alias
+  | mount
+  | remove
+  | rename_from
+  | rename_to
+  | markers
 
 fn table_of(shape: Shape) -> (Table, LayerId) {
   var table = Table()
@@ -120,6 +155,23 @@ fn answers(shape: Shape, call: Call) -> Bool {
       table.mount("/new", "disk", :writable, root: path)
       table.resolve_write("/new", kind_of).path == path[1..]
     }
+    :remove => {
+      _ = table.plan_remove(path, kind_of, (_, _) => []) catch PlanError.not_found { return true }
+      false
+    }
+    :rename_from => {
+      _ = table.plan_rename(path, "/x", kind_of, (_, _) => []) catch PlanError.not_found {
+        return true
+      }
+
+      false
+    }
+    :rename_to => {
+      table.mount("/new", "other", :writable)
+      plan = table.plan_rename("/new/readme.txt", "/new{path}", kind_of, (_, _) => [])
+      plan.step_count() == 100_001
+    }
+    :markers => table.markers(table.mount("/", "other", markers: [path])) == [path[1..]]
   }
 }
 
@@ -129,6 +181,7 @@ fn main() -> u8 {
     passes("an alias with a long target", () => alias_long_target()),
     passes("a long write beneath the same store", () => write_beneath_same_store()),
     passes("parent steps through a chain of aliases", () => step_back_through_chain()),
+    passes("a tree that's renamed to a long path", () => rename_tree_to_long_path()),
   ]
 
   for shape in Shape.all {

@@ -39,7 +39,7 @@ fn check(world: World, model: Model, path: Str, request: Request) {
     return
   }
 
-  expect expected is none
+  expect expected is none and plan.steps().count() == plan.step_count()
   var after = copy world
   done = after.carry_out(plan)
   source = model.real_path(path)
@@ -72,7 +72,8 @@ fn check(world: World, model: Model, path: Str, request: Request) {
 
   // What the writable layer had goes by one step.
   had = world.stores.kind_of(writable.store, stored(writable, source)[1..]) is not none
-  expect plan.steps.count(step => step is :move(_, _) | :remove(_)) == if had { 1 } else { 0 }
+  expect plan.steps().filter(step => step is :move(_, _) | :remove(_)).size
+    == if had { 1 } else { 0 }
 }
 
 // All that the table shows at a path, with each file's content.

@@ -79,7 +79,7 @@ pub fn World.rename(edit self, old_path: Str, new_path: Str) -> Text {
 
 pub fn World.carry_out(edit self, plan: Plan) -> Text {
   var done = List<Text>()
-  for step in plan.steps {
+  for step in plan.steps() {
     @stores.take_step(step)
     done.push(match step {
       :make_folder(at) => "make {shown(at)}"
