@@ -2,7 +2,7 @@
 // Each store is a folder inside a temporary one.
 
 import io
-import overlay { Entry, Kind, Table }
+import overlay { Entry, Kind, Location, Plan, Table }
 
 // An io.Folder never follows a symbolic link. One could lead past a marker, out of a layer's root
 // or into a read-only store.
@@ -36,6 +36,21 @@ fn Folders.save(self, store: Str, inner: Str, text: Str) {
   @top.save(path, text)
 }
 
+fn path_of(at: Location) -> Text { path_in(at.store, at.path) }
+
+fn carry_out(edit table: Table, folders: Folders, plan: Plan) {
+  for step in plan.steps() {
+    match step {
+      :make_folder(at) => folders.top.make_folders(path_of(at))
+      :copy_file(source, target) => folders.top.copy_file(path_of(source), path_of(target))
+      :move(source, target) => folders.top.rename(path_of(source), path_of(target))
+      :remove(at) => folders.top.remove_tree(path_of(at))
+    }
+  }
+
+  if plan.marker is some(marker) { table.hide(marker.layer, marker.path) }
+}
+
 fn show(table: Table, folders: Folders, path: Str) {
   found = table.resolve(
     path,
@@ -59,7 +74,7 @@ fn play(folders: Folders) {
   var table = Table()
   table.mount("/game", "base")
   mod = table.mount("/game", "mod", root: "v2")
-  table.mount("/game", "player", :writable)
+  player = table.mount("/game", "player", :writable)
   table.hide(mod, "/game/art/spider.txt")
   table.alias("/skin", "/game/art")
 
@@ -82,6 +97,30 @@ fn play(folders: Folders) {
 
   names = table.names_of("mod", "v2/art/hero.txt", (store, inner) => folders.kind_of(store, inner))
   Console.print("the mod's hero is at {names.join(" and ")}")
+
+  renaming = table.plan_rename(
+    "/game/art",
+    "/game/old/art",
+    (store, inner) => folders.kind_of(store, inner),
+    (store, inner) => folders.entries_of(store, inner),
+  )
+  carry_out(edit table, folders, renaming)
+  for name in ["hero", "tree", "spider"] { show(table, folders, "/game/old/art/{name}.txt") }
+
+  removal = table.plan_remove(
+    "/game/old/art/tree.txt",
+    (store, inner) => folders.kind_of(store, inner),
+    (store, inner) => folders.entries_of(store, inner),
+  )
+  carry_out(edit table, folders, removal)
+  show(table, folders, "/game/old/art/tree.txt")
+
+  // A real game would save this list, and mount the layer with it when it next starts.
+  markers = table.markers(player) else panic("the player's layer is still mounted")
+  Console.print("the player's layer hides {markers.join(", ")}")
+  table.unmount(player)
+  table.mount("/game", "player", :writable, markers: markers)
+  show(table, folders, "/skin/hero.txt")
 }
 
 fn main() {

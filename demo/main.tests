@@ -5,7 +5,7 @@ with Fs, Disk, FileInfo, FileControl = FakeDisk.new()
 
 fn empty_folders() -> Folders { Folders { top: io.Folder.open_or_create("stores") } }
 
-test "the demo reads, hides, writes, lists and reverses" {
+test "the demo reads, hides, writes, lists, reverses, renames and removes" {
   var stdout = FakeStdout.new()
   with Console = edit stdout { play(empty_folders()) }
   expect stdout.out.utf8_lossy().lines() == [
@@ -16,6 +16,12 @@ test "the demo reads, hides, writes, lists and reverses" {
     "/game/art/tree.txt is player:art/tree.txt, a palm",
     "/skin has hero.txt, tree.txt",
     "the mod's hero is at /game/art/hero.txt and /skin/hero.txt",
+    "/game/old/art/hero.txt is player:old/art/hero.txt, a wizard",
+    "/game/old/art/tree.txt is player:old/art/tree.txt, a palm",
+    "/game/old/art/spider.txt isn't there",
+    "/game/old/art/tree.txt isn't there",
+    "the player's layer hides art",
+    "/skin/hero.txt isn't there",
   ]
 }
 
