@@ -84,7 +84,7 @@ pub fn Table.mount(
           and layer.store == store
           and layer.access == access
           and layer.root == walked(root.parts('/'))
-          and has_just_markers(layer, markers)
+          and has_just_markers(layer.markers, markers)
       }
     }
   }
@@ -106,8 +106,17 @@ pub fn Table.mount(
 }
 
 fn parse_markers(texts: [Text]) -> PathMap<Marker> fails PathError {
+  claim if succeeds { has_just_markers(result, texts) }
+
   var markers = PathMap<Marker>.new()
-  for text in texts { markers.put(parse_downward(text), Marker {}) }
+  for done, text in texts {
+    invariant every key: List<Name> {
+      markers.entries.has(key) == any path in texts[..done] { key == walked(path.parts('/')) }
+    }
+
+    markers.put(parse_downward(text), Marker {})
+  }
+
   markers
 }
 
@@ -200,6 +209,25 @@ pub fn Table.unhide(edit self, layer: LayerId, path: Str) fails PathError | Tabl
 
 // Returns a layer's hidden markers as mount takes them, sorted by bytes, or none if it's gone.
 pub fn Table.markers(self, layer: LayerId) -> List<Text>? {
+  claim (result is none) == every at, _ in @points() {
+    every other in layers_at(@points(), at) { other.id != layer }
+  }
+
+  claim if result is some(texts) {
+    texts.is_sorted() and any at, _ in @points() {
+      any listed in layers_at(@points(), at) {
+        listed.id == layer
+          and texts.size == listed.markers.entries.size
+          and (every key, _ in listed.markers.entries {
+            any text in texts { text == key.join("/") }
+          })
+          and every text in texts {
+            any key, _ in listed.markers.entries { text == key.join("/") }
+          }
+      }
+    }
+  }
+
   (point, level) = try @tree.find_layer(layer)
   @tree.stack_at(point)[level].markers.entries.map((path, _) => inner_text(path)).sorted()
 }

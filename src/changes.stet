@@ -1,9 +1,10 @@
 // What each change does to a set of mounts and aliases, and what it leaves alone, for claims to
 // use.
 
+import ./path_map { PathMap }
 import ./paths { Name, walked }
 import ./points { Points, inside_mount, real_path }
-import ./stack { Layer, LayerId }
+import ./stack { Layer, LayerId, Marker }
 
 // The layers that are mounted at exactly this path.
 pub spec fn layers_at(points: Points, at: [Name]) -> [Layer] {
@@ -24,10 +25,11 @@ pub spec fn has_extra(longer: [Layer], shorter: [Layer], level: Int) -> Bool {
     and identical(longer[level + 1..], shorter[level..])
 }
 
-// Whether a layer has a marker on each of these paths, and no others.
-pub spec fn has_just_markers(layer: Layer, paths: [Text]) -> Bool {
+// Whether there's a marker on each of these paths, and no others.
+pub spec fn has_just_markers(markers: PathMap<Marker>, paths: [Text]) -> Bool {
+  opaque
   every key: List<Name> {
-    layer.markers.entries.has(key) == any path in paths { key == walked(path.parts('/')) }
+    markers.entries.has(key) == any path in paths { key == walked(path.parts('/')) }
   }
 }
 
