@@ -14,8 +14,12 @@ import ./src/paths { Name, inner_text, parse_downward, virtual_text, walked }
 import ./src/plan
 import ./src/planning
 import ./src/points { Points, is_refused }
+import ./src/read_back { is_written, write_is_exposed }
 import ./src/reverse { reads }
-import ./src/stack { Layer, Marker, is_in_write_layer, is_read_only, meets_file, write_would_show }
+import ./src/stack {
+  Layer, Marker, is_clear_above, is_in_write_layer, is_read_only, meets_file, reports_folders,
+  write_would_show,
+}
 import ./src/tree { Place, Tree }
 
 pub type Access = stack.Access
@@ -253,7 +257,15 @@ pub fn Table.resolve<E>(self, path: Str, kind_of: fn(Str, Str) -> Kind? fails E)
     }
   }
 
-  // The same, in the terms that a reverse lookup is proved in.
+  // An item that nothing is in the way of is always found.
+  claim every item: Item {
+    if succeeds
+        and (any place: Place { @tree.leads_to(path, place) and place.exposes(item, kind_of) }) {
+      result == item
+    }
+  }
+
+  // What shows, in the terms that a reverse lookup is proved in.
   claim every store: Text {
     every inner: List<Name> {
       if succeeds {
@@ -303,6 +315,12 @@ pub fn Table.resolve_write<E>(
     }
   }
 
+  claim if succeeds and reports_folders(kind_of) {
+    any place: Place {
+      @tree.leads_to(path, place) and is_clear_above(place.stack, place.inside, kind_of)
+    }
+  }
+
   // It reports what the path reads as now, and never turns a file into a folder or the reverse.
   claim if succeeds and @resolve(path, kind_of) returns found { result.current == found }
   claim if succeeds and result.current is some(item) { item.kind == kind }
@@ -318,6 +336,30 @@ pub fn Table.resolve_write<E>(
   place = @tree.place_of(path)
   if kind == :file and not place.branches.is_empty() { fail WriteError.folder_in_way }
   stack.destination(place.stack, place.inside, kind, kind_of)
+}
+
+// Once an accepted write is made, the path resolves to what was written. before and after say what
+// the stores hold at those two times, and inner is the names in the destination's path.
+pub proof fn write_is_read_back<E>(
+  table: Table,
+  path: Str,
+  target: Destination,
+  inner: [Text],
+  item: Item,
+  before: fn(Str, Str) -> Kind? fails E,
+  after: fn(Str, Str) -> Kind? fails E,
+) {
+  require table.resolve_write(path, before, item.kind) returns accepted and accepted == target
+  require item.store == target.store, item.path == target.path, item.layer == target.layer
+  require target.path == inner.join("/"), every name in inner { paths.is_name(name) }
+  require reports_folders(before), is_written(target.store, inner, item.kind, before, after)
+  claim if table.resolve(path, after) returns found { found == item }
+
+  prove every place: Place {
+    if table.tree.leads_to(path, place) { place.exposes(item, after) }
+  } by {
+    write_is_exposed(place.stack, place.inside, target, inner, item, before, after)
+  }
 }
 
 // Returns how to remove a path. A folder that lists anything is refused unless whole_tree is set.

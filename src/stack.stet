@@ -51,15 +51,84 @@ pub spec fn Layer.provides(self, item: Item, path: [Name]) -> Bool {
   item.layer == @id and item.store == @store and item.path == (@root + path).join("/")
 }
 
+// Whether a store has an item of this kind at a path.
+pub spec fn holds<E>(
+  store: Str,
+  inner: [Name],
+  kind: Kind,
+  kind_of: fn(Str, Str) -> Kind? fails E,
+) -> Bool {
+  opaque
+  any names: List<Name> {
+    any path: Text {
+      names == inner
+        and path == names.join("/")
+        and kind_of(store, path) returns some(stored)
+        and stored == kind
+    }
+  }
+}
+
+proof fn answer_is_held<E>(
+  store: Str,
+  names: List<Name>,
+  path: Text,
+  kind_of: fn(Str, Str) -> Kind? fails E,
+) {
+  require path == names.join("/")
+  claim if kind_of(store, path) returns some(kind) { holds(store, names, kind, kind_of) }
+}
+
+// Whether the stores report the folders that lead to each file.
+pub spec fn reports_folders<E>(kind_of: fn(Str, Str) -> Kind? fails E) -> Bool {
+  opaque
+  every store: Text {
+    every inner: List<Name> {
+      if holds(store, inner, :file, kind_of) {
+        every size in 0..inner.size { holds(store, inner[..size], :folder, kind_of) }
+      }
+    }
+  }
+}
+
+proof fn way_is_folders<E>(layer: Layer, path: [Name], kind_of: fn(Str, Str) -> Kind? fails E) {
+  require reports_folders(kind_of), layer.holds(path, :file, kind_of)
+  claim every size in 0..path.size { layer.holds(path[..size], :folder, kind_of) }
+
+  inner = layer.root + path
+  prove any names: List<Name> { names == inner }
+  prove every size in 0..inner.size { holds(layer.store, inner[..size], :folder, kind_of) }
+  prove every size in 0..path.size { layer.holds(path[..size], :folder, kind_of) } by {
+    prove inner[..layer.root.size + size] == layer.root + path[..size]
+    prove holds(layer.store, inner[..layer.root.size + size], :folder, kind_of)
+  }
+}
+
+pub spec fn Layer.holds<E>(
+  self,
+  path: [Name],
+  kind: Kind,
+  kind_of: fn(Str, Str) -> Kind? fails E,
+) -> Bool {
+  holds(@store, @root + path, kind, kind_of)
+}
+
 pub fn Layer.kind_at<E>(self, path: [Name], kind_of: fn(Str, Str) -> Kind? fails E) -> Kind?
     fails E {
-  claim every inner: Text {
-    if succeeds and inner == (@root + path).join("/") and kind_of(@store, inner) returns kind {
+  claim every text: Text {
+    if succeeds and text == (@root + path).join("/") and kind_of(@store, text) returns kind {
       result == kind
     }
   }
 
-  kind_of(@store, @inner_path(path))
+  claim every kind: Kind {
+    if succeeds { (result == kind) == @holds(path, kind, kind_of) }
+  }
+
+  names = @root + path
+  inner = inner_text(names)
+  proof answer_is_held(@store, names, inner, kind_of)
+  kind_of(@store, inner)
 }
 
 // Whether the layer has a hidden marker on the path, or on a folder that leads to it.
@@ -85,6 +154,15 @@ fn Layer.has_file_on_way<E>(self, path: [Name], kind_of: fn(Str, Str) -> Kind? f
         and @kind_at(path[..size], kind_of) returns some(:file)
         and (every above in 0..size { @kind_at(path[..above], kind_of) returns some(_) }) {
       result
+    }
+  }
+
+  claim every size in 0..path.size {
+    if succeeds and reports_folders(kind_of) and @holds(path[..size], :file, kind_of) { result }
+  } by {
+    way_is_folders(self, path[..size], kind_of)
+    prove every above in 0..size { @holds(path[..above], :folder, kind_of) } by {
+      prove path[..size][..above] == path[..above]
     }
   }
 
@@ -150,6 +228,32 @@ pub spec fn shows<E>(
   }
 }
 
+// Whether a layer has no copy of a path, and no marker on it.
+spec fn Layer.lacks<E>(self, path: [Name], kind_of: fn(Str, Str) -> Kind? fails E) -> Bool {
+  opaque
+  not @is_marked(path) and not @holds(path, :file, kind_of) and not @holds(path, :folder, kind_of)
+}
+
+// Whether it also has no file anywhere on the way.
+pub spec fn Layer.is_clear<E>(self, path: [Name], kind_of: fn(Str, Str) -> Kind? fails E) -> Bool {
+  @lacks(path, kind_of) and every size in 0..path.size { not @holds(path[..size], :file, kind_of) }
+}
+
+// Whether an item is a layer's copy of a path, and the layers above it are clear. Unlike shows,
+// this can be known of stores that haven't been asked yet.
+pub spec fn is_exposed<E>(
+  stack: [Layer],
+  path: [Name],
+  item: Item,
+  kind_of: fn(Str, Str) -> Kind? fails E,
+) -> Bool {
+  any level, layer in stack {
+    layer.provides(item, path)
+      and layer.holds(path, item.kind, kind_of)
+      and every upper in stack[..level] { upper.is_clear(path, kind_of) }
+  }
+}
+
 // Returns the highest copy of a path, unless a layer above that conceals it. A file conceals a
 // lower folder of the same name, with all that's in it, just as a marker does.
 pub fn find<E>(stack: [Layer], path: [Name], kind_of: fn(Str, Str) -> Kind? fails E) -> Item?
@@ -171,12 +275,28 @@ pub fn find<E>(stack: [Layer], path: [Name], kind_of: fn(Str, Str) -> Kind? fail
     if succeeds and shows(stack, path, item, kind_of) { result == item }
   }
 
+  claim every item: Item {
+    if succeeds and is_exposed(stack, path, item, kind_of) { result == item }
+  }
+
   // Nothing shows from beneath a copy or a marker.
   claim every level, layer in stack {
     if succeeds
         and result is some(item)
         and (layer.is_marked(path) or layer.kind_at(path, kind_of) returns some(_)) {
       any upper in 0..=level { stack[upper].provides(item, path) }
+    }
+  }
+
+  claim every level, layer in stack {
+    every kind: Kind {
+      if succeeds
+          and layer.holds(path, kind, kind_of)
+          and (every upper in stack[..level] {
+            upper.lacks(path, kind_of) and upper.has_file_on_way(path, kind_of) returns false
+          }) {
+        result is some(item) and item.kind == kind
+      }
     }
   }
 
@@ -222,7 +342,19 @@ fn highest_copy<E>(
     }
   }
 
+  claim every level, layer in stack {
+    every kind: Kind {
+      if succeeds
+          and layer.holds(path, kind, kind_of)
+          and (every upper in stack[..level] { upper.lacks(path, kind_of) }) {
+        result is some((found, stored)) and found == level and stored == kind
+      }
+    }
+  }
+
   for level, layer in stack {
+    invariant every upper in stack[..level] { upper.lacks(path, kind_of) }
+
     if layer.kind_at(path, kind_of) is some(kind) { return (level, kind) }
     if layer.hides(path) { return none }
   }
@@ -234,6 +366,10 @@ fn any_file_on_way<E>(layers: [Layer], path: [Name], kind_of: fn(Str, Str) -> Ki
     fails E {
   claim if succeeds {
     result != every layer in layers { layer.has_file_on_way(path, kind_of) returns false }
+  }
+
+  claim if succeeds and result {
+    any layer in layers { not layer.is_clear(path, kind_of) }
   }
 
   layers.any(layer => layer.has_file_on_way(path, kind_of))
@@ -322,9 +458,22 @@ pub spec fn write_would_show<E>(
   }
 }
 
+// Whether each layer above the highest writable one is clear of a path.
+pub spec fn is_clear_above<E>(
+  stack: [Layer],
+  path: [Name],
+  kind_of: fn(Str, Str) -> Kind? fails E,
+) -> Bool {
+  any level, layer in stack {
+    layer.access == :writable and every upper in stack[..level] {
+      upper.access == :read_only and upper.is_clear(path, kind_of)
+    }
+  }
+}
+
 // Whether writing an item in a store would make nothing at a path under a root, not even a folder
 // that leads to the item, and no file between the root and the path.
-spec fn is_apart(root: [Name], path: [Name], written: [Name], kind: Kind) -> Bool {
+pub spec fn is_apart(root: [Name], path: [Name], written: [Name], kind: Kind) -> Bool {
   not (root + path).is_prefix_of(written)
     and (kind == :folder or every size in 0..path.size { root + path[..size] != written })
 }
@@ -346,6 +495,7 @@ pub fn destination<E>(
 
   // What's written isn't concealed, and it's only refused as shadowed if it would be.
   claim if succeeds { write_would_show(stack, path, kind, kind_of) }
+  claim if succeeds and reports_folders(kind_of) { is_clear_above(stack, path, kind_of) }
   claim if fails :shadowed { not write_would_show(stack, path, kind, kind_of) }
 
   // It's never sent to a stored item of the other kind.
@@ -384,7 +534,13 @@ pub fn destination<E>(
     fail :shadowed
   }
 
-  Destination { store: layer.store, path: inner_text(inner), layer: layer.id, current }
+  text = inner_text(inner)
+  proof answer_is_held(layer.store, inner, text, kind_of)
+  prove every stored: Kind {
+    if layer.holds(path, stored, kind_of) { stored == kind }
+  }
+
+  Destination { store: layer.store, path: text, layer: layer.id, current }
 }
 
 // Whether a file, in view or in a layer's store, is where a write to that layer needs a folder.
@@ -412,8 +568,19 @@ pub fn any_conceals<E>(
     }
   }
 
-  layers.any(layer => layer.kind_at(path, kind_of) is not none or layer.hides(path))
-    or any_file_on_way(layers, path, kind_of)
+  claim if succeeds and not result {
+    every layer in layers { layer.lacks(path, kind_of) }
+  }
+
+  claim if succeeds and not result and reports_folders(kind_of) {
+    every layer in layers { layer.is_clear(path, kind_of) }
+  }
+
+  for layer in layers {
+    if layer.kind_at(path, kind_of) is not none or layer.hides(path) { return true }
+  }
+
+  any_file_on_way(layers, path, kind_of)
 }
 
 // Layers can overlap in one store. This is whether an item that's written to the store, with the

@@ -240,6 +240,11 @@ pub spec fn Place.shows<E>(self, item: Item, kind_of: fn(Str, Str) -> Kind? fail
   stack.shows(@stack, @inside, item, kind_of) and (@branches.is_empty() or item.kind == :folder)
 }
 
+pub spec fn Place.exposes<E>(self, item: Item, kind_of: fn(Str, Str) -> Kind? fails E) -> Bool {
+  stack.is_exposed(@stack, @inside, item, kind_of)
+    and (@branches.is_empty() or item.kind == :folder)
+}
+
 // Returns the stored item that shows at this place.
 pub fn Place.item<E>(self, kind_of: fn(Str, Str) -> Kind? fails E) -> Item? fails E {
   claim if succeeds and result is some(item) {
@@ -248,6 +253,10 @@ pub fn Place.item<E>(self, kind_of: fn(Str, Str) -> Kind? fails E) -> Item? fail
 
   claim every item: Item {
     if succeeds { (result == item) == @shows(item, kind_of) }
+  }
+
+  claim every item: Item {
+    if succeeds and @exposes(item, kind_of) { result == item }
   }
 
   item = try find(@stack, @inside, kind_of)
