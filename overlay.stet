@@ -11,9 +11,9 @@ pub module
 import ./src/changes { differ_only_at, has_extra, has_just_markers, layers_at, sets_marker }
 import ./src/path_map { PathMap }
 import ./src/paths { Name, inner_text, parse_downward, virtual_text, walked }
-import ./src/plan
+import ./src/plan { keeps_to_write_layer }
 import ./src/planning
-import ./src/points { Points, is_refused }
+import ./src/points { Points, is_busy, is_refused, serving_stack }
 import ./src/read_back { is_written, write_is_exposed }
 import ./src/reverse { reads }
 import ./src/stack {
@@ -58,6 +58,13 @@ spec fn Table.points(self) -> Points { @tree.points.entries }
 
 // Whether a path has a ".." that leaves a mount, an alias or the top, or has a backslash or a NUL.
 spec fn Table.refuses(self, path: Str) -> Bool { is_refused(@points(), path) }
+
+// Whether a path is a mount or an alias, or leads to one, as it's written or through aliases.
+spec fn Table.is_busy(self, path: Str) -> Bool {
+  any names: List<Name> {
+    names == walked(path.parts('/')) and is_busy(@points(), names)
+  }
+}
 
 // Shows a store at a virtual path, or just the part of it that's under root. The new layer goes on
 // top of those at that same path, unless beneath names one for it to go directly under. It starts
@@ -371,6 +378,17 @@ pub fn Table.plan_remove<E>(
   entries_of: fn(Str, Str) -> List<Entry> fails E,
   whole_tree: Bool = false,
 ) -> Plan fails PathError | PlanError | E {
+  claim (fails PathError) == @refuses(path)
+  claim if not @refuses(path) { (fails :busy) == @is_busy(path) }
+
+  // Whatever the stores say, the plan only changes the mount's highest writable layer.
+  claim if succeeds {
+    any names: List<Name> {
+      names == walked(path.parts('/'))
+        and keeps_to_write_layer(result, serving_stack(@points(), names))
+    }
+  }
+
   planning.removal(@tree, @tree.parse(path), whole_tree, kind_of, entries_of)
 }
 
@@ -384,6 +402,19 @@ pub fn Table.plan_rename<E>(
   kind_of: fn(Str, Str) -> Kind? fails E,
   entries_of: fn(Str, Str) -> List<Entry> fails E,
 ) -> Plan fails PathError | PlanError | E {
+  spec has_bad_path = @refuses(old_path) or @refuses(new_path)
+
+  claim (fails PathError) == has_bad_path
+  claim if not has_bad_path { (fails :busy) == (@is_busy(old_path) or @is_busy(new_path)) }
+
+  // Whatever the stores say, the plan only changes the mount's highest writable layer.
+  claim if succeeds {
+    any names: List<Name> {
+      names == walked(old_path.parts('/'))
+        and keeps_to_write_layer(result, serving_stack(@points(), names))
+    }
+  }
+
   planning.renaming(@tree, @tree.parse(old_path), @tree.parse(new_path), kind_of, entries_of)
 }
 

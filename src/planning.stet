@@ -1,7 +1,8 @@
 // Works out how to remove or rename a path by changing only its mount's highest writable layer.
 
 import ./paths { Name, virtual_text }
-import ./plan { Action, NewMarker, Plan, make_plan }
+import ./plan { Action, NewMarker, Plan, keeps_to_write_layer, make_plan }
+import ./points { is_busy, serving_stack }
 import ./stack {
   Entry, Kind, Layer, Version, any_conceals, find, is_way_blocked, merge, stored_kind, versions_of,
   write_level,
@@ -34,6 +35,11 @@ pub fn removal<E>(
   kind_of: fn(Str, Str) -> Kind? fails E,
   entries_of: fn(Str, Str) -> List<Entry> fails E,
 ) -> Plan fails PlanError | E {
+  claim (fails :busy) == is_busy(tree.points.entries, names)
+  claim if succeeds {
+    keeps_to_write_layer(result, serving_stack(tree.points.entries, names))
+  }
+
   if tree.is_busy(names) { fail :busy }
   place = tree.locate(names)
   stack = place.stack
@@ -58,6 +64,12 @@ pub fn renaming<E>(
   kind_of: fn(Str, Str) -> Kind? fails E,
   entries_of: fn(Str, Str) -> List<Entry> fails E,
 ) -> Plan fails PlanError | E {
+  claim (fails :busy)
+    == (is_busy(tree.points.entries, old_names) or is_busy(tree.points.entries, new_names))
+  claim if succeeds {
+    keeps_to_write_layer(result, serving_stack(tree.points.entries, old_names))
+  }
+
   if tree.is_busy(old_names) or tree.is_busy(new_names) { fail :busy }
   place = tree.locate(old_names)
   new_place = tree.locate(new_names)
@@ -168,6 +180,8 @@ fn any_marker_under<E>(layers: [Layer], folder: [Name], passes: fn([Name]) -> Bo
 // Returns a marker if a lower layer would show at a place once the writable layer's copy was gone.
 fn marker_for<E>(place: Place, level: Size, kind_of: fn(Str, Str) -> Kind? fails E) -> NewMarker?
     fails E {
+  claim if succeeds and result is some(marker) { marker.layer == place.stack[level].id }
+
   layer = place.stack[level]
   if layer.hides(place.inside) { return none }
   if find(place.stack[level + 1..], place.inside, kind_of) is none { return none }

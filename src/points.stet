@@ -66,6 +66,10 @@ pub spec fn leads_to_point(points: Points, path: [Name]) -> Bool {
   any hops in 0..=points.size { has_point_under(points, form_after(points, path, hops)) }
 }
 
+pub spec fn is_busy(points: Points, path: [Name]) -> Bool {
+  is_point(points, path) or leads_to_point(points, path)
+}
+
 // Whether a path has a ".." that steps out of a mount, an alias or the top.
 pub spec fn escapes(points: Points, path: Str) -> Bool {
   any folder: List<Name> {

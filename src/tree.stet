@@ -5,8 +5,8 @@ import ./changes { differ_only_at, has_extra, layers_at, sets_marker }
 import ./path_map { PathMap }
 import ./paths { Name, PathError, has_bad_step, inner_text, parse, stays_inside, walked }
 import ./points {
-  Point, Points, deepest_point, escapes, form_after, has_point_under, inside_mount, is_point,
-  is_refused, last_form_stays, leads_to_point, next_form, real_path, serving_stack,
+  Point, Points, deepest_point, escapes, form_after, has_point_under, inside_mount, is_busy,
+  is_point, is_refused, last_form_stays, leads_to_point, next_form, real_path, serving_stack,
 }
 import ./reverse { covers_aliases, covers_mounts, is_thorough, no_name_is_missed, reads }
 import ./rings {
@@ -137,6 +137,8 @@ fn Tree.reaches_point(self, path: [Name]) -> Bool {
 
 // Whether a path is a point or leads to one, either as it's written or through aliases.
 pub fn Tree.is_busy(self, path: [Name]) -> Bool {
+  claim result == is_busy(@points.entries, path)
+
   @reaches_point(path) or not @locate(path).branches.is_empty()
 }
 
