@@ -1,8 +1,13 @@
 # overlay
 A mount and overlay table, for asset systems and sandboxes that present many stores as one tree. You
 mount stores at paths, stack read-only and writable layers, add aliases and hide names. The table
-then says where to read or write a path, what a folder holds, and under which names a stored item can
-be seen. It does no input or output: a store is just a name, and you say what's in it.
+then says where to read or write a path, how to remove or rename it, what a folder holds, and under
+which names a stored item can be seen. It does no input or output: a store is just a name, and you
+say what's in it.
+
+Whoever adds mounts and aliases is trusted, so don't let a sandbox's guests add them. The table sets
+no limits: a mount or an alias that's 4,000 names deep takes 300 MB, and 60 nested aliases can give
+one item two billion names.
 
 Add it with `stet add PATH/TO/THIS/FOLDER vfs/overlay`.
 
@@ -37,22 +42,83 @@ fn main() {
 }
 ```
 
-[demo/main.stet](demo/main.stet) does the same over real folders, and lists one.
+[demo/main.stet](demo/main.stet) does the same over real folders, lists one, and carries out plans.
 
 | Call | What it does |
 |-|-|
-| `mount(at, store, access, root, beneath)` | Adds a layer and returns its id. By default it's read-only, shows the whole store and goes on top. |
+| `mount(at, store, access, root, beneath, markers)` | Adds a layer and returns its id. By default it's read-only, shows the whole store and goes on top. |
 | `unmount(layer)` | Removes a layer and its markers. |
 | `alias(at, target)`, `unalias(at)` | Makes one virtual path stand for another. |
 | `hide(layer, path)`, `unhide(layer, path)` | Conceals a path, and all that's under it, in the layers beneath that one. |
+| `markers(layer)` | Lists a layer's markers as `mount` takes them, or returns none if it's gone. |
 | `resolve(path, kind_of)` | Returns the store and inner path to read, or none. |
 | `resolve_write(path, kind_of, kind)` | Returns where to write a file or make a folder, or fails with the reason. Its `current` is the item to copy first if you're editing. |
 | `kind_at(path, kind_of)` | Says whether a virtual path is a file, a folder or nothing. |
 | `list(folder, kind_of, entries_of)` | Merges a folder's listings. |
 | `names_of(store, path, kind_of)` | Returns every virtual path that resolves to a stored item. |
+| `plan_remove(path, kind_of, entries_of, whole_tree)` | Returns how to remove a path. A folder that lists anything needs `whole_tree: true`. |
+| `plan_rename(old_path, new_path, kind_of, entries_of)` | Returns how to rename a file or a whole tree within its mount. |
 
-To delete a file, call `resolve_write`, which fails if a higher layer would keep it in view. Remove the
-copy at that destination, if there is one, and `hide` the path in the destination's layer.
+## Removing and renaming
+Asking for a plan changes nothing. Take its steps in order, and then add its marker, if it has one.
+Here `disk` stands for your own stores.
+
+```stet
+plan = table.plan_rename("/game/art", "/game/old/art", kind_of, entries_of)
+for step in plan.steps() {
+  match step {
+    :make_folder(at) => disk.make_folder(at.store, at.path)
+    :copy_file(source, target) => disk.copy_file(source, target)
+    :move(source, target) => disk.move(source, target)
+    :remove(at) => disk.remove_tree(at)
+  }
+}
+
+if plan.marker is some(marker) { table.hide(marker.layer, marker.path) }
+```
+
+- Each step works as given on an ordinary disk: its parent exists, and only a file is ever replaced,
+  by a file. A move or a removal takes all that's in a folder. `plan.step_count()` counts the steps.
+- Only the mount's highest writable layer changes, apart from missing folders above its root. Those
+  include the store's top, `""`, if `kind_of` says that's missing.
+- A rename makes missing parents, and may replace a file with a file. The writable layer's part goes
+  by one move. What shows from lower layers is copied, and what's hidden stays behind.
+- The old path only gets a marker if a lower layer would otherwise show there, so a temporary file
+  leaves none. Existing markers stay.
+- A plan is for the table and the stores as they were, so let nothing else change them until it's
+  done. It isn't atomic: if a step fails, the earlier ones stay done.
+
+A bad path is a `PathError`. After that, a refusal is the first `PlanError` that applies:
+
+| Reason | When |
+|-|-|
+| `busy` | Either path, as written or through aliases, is a mount or an alias, or leads to one. |
+| `not_found` | Nothing is at the old path. |
+| `other_mount` | The new path isn't in the same mount, after aliases. |
+| `read_only` | No layer is writable. Past here, renaming to the same place gives an empty plan. |
+| `not_empty` | The folder to remove lists something, and you didn't ask for the whole tree. |
+| `under_itself` | The new path is under the old. |
+| `taken` | Something is at the new path, and they aren't both files. |
+| `file_in_way` | A file is on the way to the new path, as for a write. |
+| `overlap` | Another layer of the mount has the writable layer's store, and its place there for either path is at, above or under the writable layer's place for either. |
+| `shadowed` | A higher layer has a copy of the old path, conceals anything that the writable layer holds there, or would conceal anything that arrives at the new path. |
+
+## Saving deletions
+Markers are only in the table, so save a layer's list after a plan adds one, and mount the layer with
+it after a restart.
+
+```stet
+saved = table.markers(player) else panic("it's still mounted")  // ["art", "art/spider.png"]
+
+var restarted = Table()
+restarted.mount("/game", "base")
+restarted.mount("/game", "player", :writable, markers: saved)
+```
+
+The list has each marker once, sorted by bytes, as a path from the mount point, which is itself `""`.
+A name can have a line break in it, so don't save one path to a line. `mount` accepts a marker even
+where a deeper mount or an alias now covers it. The paths follow the rules for a root, and a bad one
+refuses the whole mount.
 
 ## What your stores have to do
 - `kind_of` has to report `:folder` for each folder that holds something, including the top, `""`.
@@ -62,21 +128,23 @@ copy at that destination, if there is one, and `hide` the path in the destinatio
   Even one that stays in its store can get past a marker or a layer's root. `io.Folder` follows none.
 - Names are compared byte for byte. If a store ignores case or has other spellings of a name, have
   `kind_of` fail for all but the exact one, or another spelling will get past a marker or a deeper
-  mount. Returning none isn't enough, since a write then takes the name to be free. The demo doesn't
-  check spellings.
+  mount. Returning none isn't enough, since a write then takes the name to be free. A rename doesn't
+  ask about each name that it copies, so have a step fail too if it meets another spelling. The demo
+  doesn't check spellings.
 
 ## What's proved
 These are proved of the calls that you make, for any table and any text of a path.
 
 `mount`, `alias`, `hide` and their opposites record just what you asked for, and leave every other
 layer, alias and marker as it was. One that fails changes nothing. That they accept each valid change
-is only tested.
+is only tested. `markers` gives just the markers that a layer holds, each once and in order, and
+gives none only for a layer that's gone.
 
 Whatever your `kind_of` does, even if it reads a disk:
 - A `..` that steps out of a mount, an alias or the top is refused, including out of a mount that's
   reached through an alias. So a path that enters one ends inside it. `resolve`, `resolve_write`,
-  `kind_at`, `list`, `hide` and `unhide` give a `PathError` for that, a backslash or a NUL, and for
-  nothing else.
+  `kind_at`, `list`, `hide`, `unhide`, `plan_remove` and `plan_rename` give a `PathError` for that, a
+  backslash or a NUL, and for nothing else.
 - The deepest mount or alias on a path wins. An alias leads to its target followed by the rest of the
   path, and so on until no alias is left.
 - Following a path's aliases always ends, and never panics, whatever changes the table has been
@@ -85,6 +153,9 @@ Whatever your `kind_of` does, even if it reads a disk:
 - What `resolve_write` returns is at that same path, under the root of that mount's highest writable
   layer. It never puts a file on the way to a mount or an alias, and only says `not_mounted` or
   `read_only` if that's so.
+- A plan for good paths is refused as `busy` exactly when one of them is.
+- A plan's steps change nothing outside the mount's highest writable layer, except to make folders
+  above its root, and any marker is for that layer. That those folders are missing is only tested.
 
 For a `kind_of` that has no effects, and so always gives the same answers:
 - `resolve` returns a layer's copy exactly when it exists and no higher layer has a copy, a marker or
@@ -95,7 +166,10 @@ For a `kind_of` that has no effects, and so always gives the same answers:
   destination is of the other kind, and the store has no file on the way there, even above the
   layer's root. Spotting a file on the way relies on your reporting the folders above it.
 - No layer above a write has a copy, a marker or a file in its way, or would get one from that write
-  by sharing its store. That the path then resolves to what was written is only tested.
+  by sharing its store.
+- An accepted write reads back: once the store has that item, with nothing else new but the folders
+  that lead to it, `resolve` gives that item for the path, unless a store fails. This too relies on
+  your reporting the folders above each file.
 - No name from `names_of` is refused as a path, and if `resolve` answers for one, it gives that same
   item. Any path that resolves to the item is among the names, in its plain spelling.
 
@@ -110,8 +184,12 @@ the rules above, with `..` anywhere in a path, and also these:
 - No two layers of a table get the same id.
 - A reverse lookup ends, and gives each name once, in order.
 - What `list` returns, and that it agrees with reads.
-- A valid write is accepted and read back, and any other is refused for exactly the model's reason.
-  That's also tried on small stacks whose layers overlap in one store.
+- A valid write is accepted, and any other is refused for exactly the model's reason. That's also
+  tried on small stacks whose layers overlap in one store.
+- A plan is refused for exactly the model's reason, or else each of its steps works on stores that are
+  as strict as a disk, and it has a marker just if one is needed.
+- Once a plan is carried out, the old path is gone, and a rename's new path shows exactly what the
+  old one did. Unless layers share a store, nothing else in the mount changes but new parent folders.
 
 Other tests make each question to a store fail in turn, count those questions, and try paths of
 100,000 names under limits on time and memory.
@@ -121,5 +199,9 @@ A lookup takes about a microsecond with 10,000 mounts and as many aliases, apart
 - A long path costs time in proportion to its length, for each layer and alias that it meets and each
   stored folder that's asked about on its way. Each `..` follows those aliases again.
 - A mount's or an alias's own path takes memory in proportion to the square of its depth.
-- `unmount`, `beneath` and `names_of` look through the whole table, the last once for each name it
-  finds. `alias` looks through all the mounts and aliases that its target may lead to.
+- `unmount`, `markers`, `beneath` and `names_of` look through the whole table, the last once for each
+  name it finds. `alias` looks through all the mounts and aliases that its target may lead to.
+- Planning to rename 100,000 files takes about a second or less, and lists each layer's copy of a
+  folder at most once. A plan for a folder looks through the markers above the writable layer.
+- A step's paths are only spelled out when you reach it, so a long new path doesn't make a plan
+  large. `plan.steps().list()` holds them all at once.

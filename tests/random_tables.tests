@@ -276,7 +276,7 @@ fn check_write(world: World, model: Model, path: Str, kind: Kind) {
   written = after.write(path, kind)
   expect after.read(path) == written and after.kind_at(path) == kind
 
-  // The README's way to delete a file.
+  // Removing the file and hiding its path leaves nothing there.
   if kind == :file {
     after.stores.kinds.swap_remove((expected.store, expected.path))
     after.table.hide(expected.layer, path)
