@@ -96,11 +96,8 @@ proof fn way_is_folders<E>(layer: Layer, path: [Name], kind_of: fn(Str, Str) -> 
   claim every size in 0..path.size { layer.holds(path[..size], :folder, kind_of) }
 
   inner = layer.root + path
-  prove any names: List<Name> { names == inner }
-  prove every size in 0..inner.size { holds(layer.store, inner[..size], :folder, kind_of) }
   prove every size in 0..path.size { layer.holds(path[..size], :folder, kind_of) } by {
     prove inner[..layer.root.size + size] == layer.root + path[..size]
-    prove holds(layer.store, inner[..layer.root.size + size], :folder, kind_of)
   }
 }
 
