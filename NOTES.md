@@ -16,6 +16,8 @@ None.
    folders.
 9. No plan changes anything outside the highest writable layer, except to make missing folders above
    its root.
+10. Editing in place a file that shows from a writable layer never makes a second copy of it.
+11. A write only goes to a lower writable layer if I ask for it to be in place.
 
 ## Other rules
 - A leading slash is optional, and empty names and `.` are ignored. A backslash or a NUL is refused.
@@ -45,8 +47,17 @@ None.
 - A path with a mount or an alias somewhere under it is a folder, and conceals a stored file there.
   A mount or an alias that has nothing to show isn't itself listed.
 - A listing is sorted by bytes, and leaves out a store's names that no path could reach.
-- A write goes to the highest writable layer, even if a lower writable one has the item. It's refused
-  if it would turn a file into a folder or a folder into a file, even above the layer's root.
+- An ordinary write goes to the highest writable layer, even if a lower writable one has the item.
+- A write in place goes to the item that shows, if that's in a writable layer. Otherwise it goes to
+  the highest writable layer that has the path's parent folder and can take it. If there's none, it
+  gets an ordinary write's answer, which may be a refusal. Plans don't follow this choice.
+- That parent is the immediate one, after aliases. For a name directly under the mount point it's the
+  layer's root, which has to exist. The mount's own path has no parent in any layer.
+- A layer can take a write in place if the path would then read it back. So it can't from beneath a
+  higher layer's copy, marker or file in the way, even if that layer is writable, and a name that I
+  removed comes back in the layer that has its marker, or one above.
+- Any write is refused if it would turn a file into a folder or a folder into a file, even above the
+  layer's root.
 - A file may be written at a mount's own path if no layer has anything there yet, even at the top of
   a store that `kind_of` says is missing. Nothing can then be written under it.
 - A write in a folder that a deeper mount makes over a stored file is refused as `file_in_way`, though
