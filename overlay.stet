@@ -288,21 +288,26 @@ pub fn Table.resolve<E>(self, path: Str, kind_of: fn(Str, Str) -> Kind? fails E)
 }
 
 // Returns where to write a file, or create a folder, so that the path then resolves to it. That's
-// always in the mount's highest writable layer, where the caller creates any missing folders.
+// in the mount's highest writable layer, where the caller creates any missing folders.
+//
+// With in_place, it's the item that shows there, if that's in a writable layer. Otherwise it's in
+// the highest writable layer that has the parent folder and can take the write, if there is one.
 pub fn Table.resolve_write<E>(
   self,
   path: Str,
   kind_of: fn(Str, Str) -> Kind? fails E,
   kind: Kind = :file,
+  in_place: Bool = false,
 ) -> Destination fails PathError | WriteError | E {
   claim (fails PathError) == @refuses(path)
 
-  // Whatever kind_of does, a write goes to the mount that serves the path, and no file is put on
-  // the way to a deeper one.
+  // Whatever kind_of does, a write goes to a writable layer of the mount that serves the path, the
+  // highest unless it's in place, and no file is put on the way to a deeper mount.
   claim if succeeds {
     any place: Place {
       @tree.leads_to(path, place)
-        and is_in_write_layer(place.stack, place.inside, result)
+        and (any layer in place.stack { layer.receives(result, place.inside) })
+        and (in_place or is_in_write_layer(place.stack, place.inside, result))
         and (kind == :folder or place.branches.is_empty())
     }
   }
@@ -318,13 +323,15 @@ pub fn Table.resolve_write<E>(
   // No higher layer conceals what's written.
   claim if succeeds {
     any place: Place {
-      @tree.leads_to(path, place) and write_would_show(place.stack, place.inside, kind, kind_of)
+      @tree.leads_to(path, place)
+        and write_would_show(place.stack, place.inside, result, kind, kind_of)
     }
   }
 
   claim if succeeds and reports_folders(kind_of) {
     any place: Place {
-      @tree.leads_to(path, place) and is_clear_above(place.stack, place.inside, kind_of)
+      @tree.leads_to(path, place)
+        and is_clear_above(place.stack, place.inside, result, kind, kind_of)
     }
   }
 
@@ -342,11 +349,12 @@ pub fn Table.resolve_write<E>(
 
   place = @tree.place_of(path)
   if kind == :file and not place.branches.is_empty() { fail WriteError.folder_in_way }
-  stack.destination(place.stack, place.inside, kind, kind_of)
+  stack.destination(place.stack, place.inside, kind, in_place, kind_of)
 }
 
-// Once an accepted write is made, the path resolves to what was written. before and after say what
-// the stores hold at those two times, and inner is the names in the destination's path.
+// Once an accepted write is made, in place or not, the path resolves to what was written. before
+// and after say what the stores hold at those two times, and inner is the names in the
+// destination's path.
 pub proof fn write_is_read_back<E>(
   table: Table,
   path: Str,
@@ -356,7 +364,8 @@ pub proof fn write_is_read_back<E>(
   before: fn(Str, Str) -> Kind? fails E,
   after: fn(Str, Str) -> Kind? fails E,
 ) {
-  require table.resolve_write(path, before, item.kind) returns accepted and accepted == target
+  require (table.resolve_write(path, before, item.kind) returns ordinary and ordinary == target)
+    or (table.resolve_write(path, before, item.kind, true) returns in_place and in_place == target)
   require item.store == target.store, item.path == target.path, item.layer == target.layer
   require target.path == inner.join("/"), every name in inner { paths.is_name(name) }
   require reports_folders(before), is_written(target.store, inner, item.kind, before, after)

@@ -2,10 +2,7 @@
 // hold, one before the write and one after it.
 
 import ./paths { Name, joined_names_read_back }
-import ./stack {
-  Destination, Item, Kind, Layer, holds, is_apart, is_clear_above, is_exposed, is_in_write_layer,
-  write_would_show,
-}
+import ./stack { Destination, Item, Kind, Layer, holds, is_apart, is_clear_above, is_exposed }
 
 // Whether the stores now have an item, and nothing else that's new but the folders that lead to it.
 pub spec fn is_written<E>(
@@ -63,15 +60,14 @@ pub proof fn write_is_exposed<E>(
   before: fn(Str, Str) -> Kind? fails E,
   after: fn(Str, Str) -> Kind? fails E,
 ) {
-  require is_in_write_layer(stack, path, target), write_would_show(stack, path, item.kind, before)
   require item.store == target.store, item.path == target.path, item.layer == target.layer
   require target.path == inner.join("/"), every name in inner { paths.is_name(name) }
   require every name in path { paths.is_name(name) }
-  require is_clear_above(stack, path, before),
+  require is_clear_above(stack, path, target, item.kind, before),
     is_written(target.store, inner, item.kind, before, after)
   claim is_exposed(stack, path, item, after)
 
-  if stack.find_where(layer => layer.access == :writable) is some(level) {
+  if stack.find_where(layer => layer.receives(target, path)) is some(level) {
     layer = stack[level]
     joined_names_read_back(inner)
     joined_names_read_back(layer.root + path)

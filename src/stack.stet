@@ -421,14 +421,18 @@ pub fn merge<E>(
   merged
 }
 
+// Whether the layer is writable, and a destination is the path's place under its root.
+pub spec fn Layer.receives(self, target: Destination, path: [Name]) -> Bool {
+  @access == :writable
+    and target.layer == @id
+    and target.store == @store
+    and target.path == (@root + path).join("/")
+}
+
 // Whether a destination is the path's place under the root of the highest writable layer.
 pub spec fn is_in_write_layer(stack: [Layer], path: [Name], target: Destination) -> Bool {
   any level, layer in stack {
-    layer.access == :writable
-      and (every upper in stack[..level] { upper.access == :read_only })
-      and target.layer == layer.id
-      and target.store == layer.store
-      and target.path == (layer.root + path).join("/")
+    layer.receives(target, path) and every upper in stack[..level] { upper.access == :read_only }
   }
 }
 
@@ -436,34 +440,48 @@ pub spec fn is_read_only(stack: [Layer]) -> Bool {
   not stack.is_empty() and every layer in stack { layer.access == :read_only }
 }
 
-// Whether the layers above the highest writable one would let a write to a path show. None has a
-// copy, a marker or a file in the way now, and none would get one from the write itself.
-pub spec fn write_would_show<E>(
-  stack: [Layer],
+// Whether a write to a path in this layer would show through those above it. None has a copy, a
+// marker or a file in the way now, and none would get one from the write itself.
+pub spec fn Layer.would_show<E>(
+  self,
+  uppers: [Layer],
   path: [Name],
   kind: Kind,
   kind_of: fn(Str, Str) -> Kind? fails E,
 ) -> Bool {
-  any level, layer in stack {
-    layer.access == :writable and every upper in stack[..level] {
-      upper.access == :read_only
-        and upper.kind_at(path, kind_of) returns none
-        and not upper.is_marked(path)
-        and upper.has_file_on_way(path, kind_of) returns false
-        and (upper.store != layer.store or is_apart(upper.root, path, layer.root + path, kind))
-    }
+  every upper in uppers {
+    upper.kind_at(path, kind_of) returns none
+      and not upper.is_marked(path)
+      and upper.has_file_on_way(path, kind_of) returns false
+      and (upper.store != @store or is_apart(upper.root, path, @root + path, kind))
   }
 }
 
-// Whether each layer above the highest writable one is clear of a path.
-pub spec fn is_clear_above<E>(
+// Whether a destination is in a layer where the write would show.
+pub spec fn write_would_show<E>(
   stack: [Layer],
   path: [Name],
+  target: Destination,
+  kind: Kind,
   kind_of: fn(Str, Str) -> Kind? fails E,
 ) -> Bool {
   any level, layer in stack {
-    layer.access == :writable and every upper in stack[..level] {
-      upper.access == :read_only and upper.is_clear(path, kind_of)
+    layer.receives(target, path) and layer.would_show(stack[..level], path, kind, kind_of)
+  }
+}
+
+// Whether each layer above a destination's is clear of a path, and apart from what's written.
+pub spec fn is_clear_above<E>(
+  stack: [Layer],
+  path: [Name],
+  target: Destination,
+  kind: Kind,
+  kind_of: fn(Str, Str) -> Kind? fails E,
+) -> Bool {
+  any level, layer in stack {
+    layer.receives(target, path) and every upper in stack[..level] {
+      upper.is_clear(path, kind_of)
+        and (upper.store != layer.store or is_apart(upper.root, path, layer.root + path, kind))
     }
   }
 }
@@ -478,22 +496,64 @@ pub spec fn is_apart(root: [Name], path: [Name], written: [Name], kind: Kind) ->
 // Returns the level of the highest writable layer.
 pub fn write_level(stack: [Layer]) -> Size? { stack.find_where(layer => layer.access == :writable) }
 
-// Returns the path's place in the highest writable layer, as long as what's written there would
-// show, and wouldn't conceal something of the other kind.
-pub fn destination<E>(
+// Returns the level of the writable layer that an item is seen through, if it's in one.
+fn home_level(stack: [Layer], path: [Name], current: Item?) -> Size? {
+  item = try current
+  stack.find_where(layer => layer.access == :writable and layer.item(path, item.kind) == item)
+}
+
+// Returns the level of the highest writable layer that has a path's parent folder, and where a
+// write to the path would show.
+fn parent_level<E>(
   stack: [Layer],
   path: [Name],
   kind: Kind,
   kind_of: fn(Str, Str) -> Kind? fails E,
+) -> Size? fails E {
+  if path.is_empty() { return none }
+  parent = path[..path.size - 1]
+  for level, layer in stack {
+    if layer.access == :read_only or layer.kind_at(parent, kind_of) != :folder { continue }
+    if layer.write_conceals_itself(stack[..level], path, kind) { continue }
+
+    // Whatever conceals the path in this layer conceals it in each lower one too.
+    return if any_conceals(stack[..level], path, kind_of) { none } else { level }
+  }
+
+  none
+}
+
+// Returns the path's place in the layer to write to, as long as what's written there would show,
+// and wouldn't conceal something of the other kind. That's the highest writable layer, unless the
+// write is in place and belongs in a lower one.
+pub fn destination<E>(
+  stack: [Layer],
+  path: [Name],
+  kind: Kind,
+  in_place: Bool,
+  kind_of: fn(Str, Str) -> Kind? fails E,
 ) -> Destination fails WriteError | E {
-  claim if succeeds { is_in_write_layer(stack, path, result) }
+  claim if succeeds {
+    any layer in stack { layer.receives(result, path) }
+  }
+
+  claim if succeeds and not in_place { is_in_write_layer(stack, path, result) }
   claim (fails :not_mounted) == stack.is_empty()
   claim (fails :read_only) == is_read_only(stack)
 
   // What's written isn't concealed, and it's only refused as shadowed if it would be.
-  claim if succeeds { write_would_show(stack, path, kind, kind_of) }
-  claim if succeeds and reports_folders(kind_of) { is_clear_above(stack, path, kind_of) }
-  claim if fails :shadowed { not write_would_show(stack, path, kind, kind_of) }
+  claim if succeeds { write_would_show(stack, path, result, kind, kind_of) }
+  claim if succeeds and reports_folders(kind_of) {
+    is_clear_above(stack, path, result, kind, kind_of)
+  }
+
+  claim if fails :shadowed {
+    any level, layer in stack {
+      layer.access == :writable
+        and (in_place or every upper in stack[..level] { upper.access == :read_only })
+        and not layer.would_show(stack[..level], path, kind, kind_of)
+    }
+  }
 
   // It's never sent to a stored item of the other kind.
   claim if succeeds and kind_of(result.store, result.path) returns some(stored) { stored == kind }
@@ -514,22 +574,25 @@ pub fn destination<E>(
   }
 
   if stack.is_empty() { fail :not_mounted }
-  level = write_level(stack) else fail :read_only
-  layer = stack[level]
-  inner = layer.root + path
+  var level = write_level(stack) else fail :read_only
 
   current = find(stack, path, kind_of)
   if current is some(item) and item.kind != kind {
     fail if kind == :file { :folder_in_way } else { :file_in_way }
   }
 
+  if in_place {
+    level =
+      home_level(stack, path, current) else parent_level(stack, path, kind, kind_of) else level
+  }
+
   if is_way_blocked(stack, level, path, kind_of) { fail :file_in_way }
 
+  layer = stack[level]
+  inner = layer.root + path
   uppers = stack[..level]
   if any_conceals(uppers, path, kind_of) { fail :shadowed }
-  if uppers.any(upper => upper.store == layer.store and upper.would_conceal(path, inner, kind)) {
-    fail :shadowed
-  }
+  if layer.write_conceals_itself(uppers, path, kind) { fail :shadowed }
 
   text = inner_text(inner)
   proof answer_is_held(layer.store, inner, text, kind_of)
@@ -578,6 +641,12 @@ pub fn any_conceals<E>(
   }
 
   any_file_on_way(layers, path, kind_of)
+}
+
+// Whether a write to this layer would be in its own way, as seen through a higher one.
+fn Layer.write_conceals_itself(self, uppers: [Layer], path: [Name], kind: Kind) -> Bool {
+  written = @root + path
+  uppers.any(upper => upper.store == @store and upper.would_conceal(path, written, kind))
 }
 
 // Layers can overlap in one store. This is whether an item that's written to the store, with the

@@ -30,18 +30,23 @@ pub fn World.list(self, folder: Str) -> Text? {
   entries.map(entry => if entry.kind == :folder { "{entry.name}/" } else { entry.name }).join(" ")
 }
 
-pub fn World.destination(self, path: Str, kind: Kind = :file) -> Destination {
-  @table.resolve_write(path, (store, inner) => @stores.kind_of(store, inner), kind)
+pub fn World.destination(
+  self,
+  path: Str,
+  kind: Kind = :file,
+  in_place: Bool = false,
+) -> Destination {
+  @table.resolve_write(path, (store, inner) => @stores.kind_of(store, inner), kind, in_place)
 }
 
-pub fn World.refusal(self, path: Str, kind: Kind) -> WriteError? {
-  _ = @destination(path, kind) catch WriteError(reason) { return reason }
+pub fn World.refusal(self, path: Str, kind: Kind, in_place: Bool = false) -> WriteError? {
+  _ = @destination(path, kind, in_place) catch WriteError(reason) { return reason }
   none
 }
 
 // Creates an item where the table says to, and returns where that was.
-pub fn World.write(edit self, path: Str, kind: Kind = :file) -> Text {
-  target = @destination(path, kind)
+pub fn World.write(edit self, path: Str, kind: Kind = :file, in_place: Bool = false) -> Text {
+  target = @destination(path, kind, in_place)
   expect @stores.create(target.store, target.path, kind)
   "{target.store}:{target.path}"
 }
