@@ -75,17 +75,43 @@ pub fn Model.kind(self, stores: Stores, path: Str) -> Kind? {
   if @leads_to_point(path) { :folder } else { @item(stores, path)?.kind }
 }
 
-// Makes the write in a copy of the stores, and sees whether it did what the caller wanted. If there
-// are several reasons to refuse it, this gives the first in the order of NOTES.md.
+// If there are several reasons to refuse a write, this gives the first in the order of NOTES.md.
 pub fn Model.destination(self, stores: Stores, path: Str, kind: Kind) -> Destination
     fails WriteError {
   if kind == :file and @leads_to_point(path) { fail :folder_in_way }
   sheets = @sheets_for(path)
   if sheets.is_empty() { fail :not_mounted }
   sheet = sheets.last_where(sheet => sheet.is_writable) else fail :read_only
+  @write_to(sheet, stores, path, kind)
+}
 
+// Tries the sheet that shows the item, or else each one that has the parent folder.
+pub fn Model.destination_in_place(self, stores: Stores, path: Str, kind: Kind) -> Destination
+    fails WriteError {
+  if kind == :file and @leads_to_point(path) { fail :folder_in_way }
+  writable = @sheets_for(path).filter(sheet => sheet.is_writable)
+  shown = @item(stores, path)
+  if writable.first_where(sheet => sheet.id == shown?.layer) is some(home) {
+    return @write_to(home, stores, path, kind)
+  }
+
+  real_path = @real_path(path)
+  for sheet in reverse writable {
+    if real_path == sheet.at { continue }
+    parent = sheet.root + real_path.cut_last('/').0[sheet.at.size..]
+    if stores.kind_of(sheet.store, parent.trim_prefix("/")) != :folder { continue }
+    target = @write_to(sheet, stores, path, kind) catch _ { continue }
+    return target
+  }
+
+  @destination(stores, path, kind)
+}
+
+// Makes the write in a copy of the stores, and sees whether it did what the caller wanted.
+fn Model.write_to(self, sheet: Sheet, stores: Stores, path: Str, kind: Kind) -> Destination
+    fails WriteError {
   // The mount is looked at alone, since a deeper one can make a stored file look like a folder.
-  alone = Model { sheets }
+  alone = Model { sheets: @sheets_for(path) }
   real_path = @real_path(path)
   other_kind: WriteError = if kind == :file { :folder_in_way } else { :file_in_way }
   if alone.item(stores, real_path) is some(item) and item.kind != kind { fail other_kind }
