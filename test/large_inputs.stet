@@ -66,6 +66,39 @@ fn time_plans() {
   })
 }
 
+// Counts the writes in place that go to a store, in a stack of writable layers where only the
+// lowest has the file "old/a.png", and the lower half have its folder.
+fn count_in_place(table: Table, path: Str, expected: Str) -> Int {
+  var count = 0
+  for _ in 0..100 {
+    target = table.resolve_write(
+      path,
+      (store, inner) => match inner {
+        "" => :folder
+        "old" if store.starts_with("low") => :folder
+        "old/a.png" if store == "low 0" => :file
+        else => none
+      },
+      in_place: true,
+    )
+    if target.store == expected { count += 1 }
+  }
+
+  count
+}
+
+fn time_writes_in_place() {
+  var table = Table()
+  for n in 0..500 { table.mount("/", "low {n}", :writable) }
+  for n in 0..499 { table.mount("/", "high {n}", :writable) }
+  table.mount("/", "top", :writable, markers: ["old/gone.png"])
+  timed("300 writes in place, in 1,000 writable layers", 300, () => {
+    count_in_place(table, "/old/a.png", "low 0")
+      + count_in_place(table, "/old/new.png", "low 499")
+      + count_in_place(table, "/old/gone.png", "top")
+  })
+}
+
 fn main() {
   var table = Table()
   table.mount("/", "base", :writable)
@@ -128,5 +161,6 @@ fn main() {
     chain.names_of("base", "a.png", kind_of).size
   })
 
+  time_writes_in_place()
   time_plans()
 }

@@ -94,6 +94,7 @@ type Call =
   | read
   | write_file
   | write_folder
+  | write_in_place
   | kind
   | list
   | reverse
@@ -140,6 +141,7 @@ fn answers(shape: Shape, call: Call) -> Bool {
     :read => table.resolve(path, kind_of) is none
     :write_file => table.resolve_write(path, kind_of, :file).path.ends_with(path[1..])
     :write_folder => table.resolve_write(path, kind_of, :folder).path.ends_with(path[1..])
+    :write_in_place => table.resolve_write(path, kind_of, in_place: true).path.ends_with(path[1..])
     :kind => table.kind_at(path, kind_of) is none
     :list => table.list(path, kind_of, (_, _) => []) is none
     :reverse => table.names_of("disk", path, kind_of).is_empty()

@@ -3,16 +3,17 @@
 import overlay { Entry, Kind, PlanError, Table, WriteError }
 import ./world { World }
 
-type Call = read | write | kind | list | reverse
+type Call = read | write | write_in_place | kind | list | reverse
 
 // Makes a call about a path, and tells ask of each question. A reverse lookup is of store 0.
 fn make_call<E>(world: World, call: Call, path: Str, ask: fn(Text) fails E) {
   match call {
     :read => _ = world.table.resolve(path, (store, inner) => kind_of(world, store, inner, ask))
-    :write => {
+    :write | :write_in_place => {
       _ = world.table.resolve_write(
         path,
         (store, inner) => kind_of(world, store, inner, ask),
+        in_place: call == :write_in_place,
       ) catch WriteError(_) {}
     }
     :kind => _ = world.table.kind_at(path, (store, inner) => kind_of(world, store, inner, ask))
@@ -55,10 +56,13 @@ fn count_questions(world: World, call: Call, path: Str) -> Map<Text, Int> {
   counts
 }
 
-test "no call asks the same question more than four times" (lines: [Line; 4], depth: Depth) {
+test "no call asks the same question more than a few times" (lines: [Line; 4], depth: Depth) {
   world = stack_of(lines)
   for call in Call.all {
-    expect count_questions(world, call, "/a".repeat(depth)).all((_, count) => count <= 4)
+    // A write in place chooses a layer first, which may ask twice more: once for the parent
+    // folder, and once for what's in the way above it.
+    limit = if call == :write_in_place { 4 + 2 } else { 4 }
+    expect count_questions(world, call, "/a".repeat(depth)).all((_, count) => count <= limit)
   }
 }
 
