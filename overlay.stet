@@ -17,8 +17,8 @@ import ./src/points { Points, is_busy, is_refused, serving_stack }
 import ./src/read_back { is_written, write_is_exposed }
 import ./src/reverse { reads }
 import ./src/stack {
-  Layer, Marker, is_clear_above, is_in_write_layer, is_read_only, meets_file, reports_folders,
-  write_would_show,
+  Layer, Marker, follows_parent, is_clear_above, is_editable, is_in_write_layer, is_read_only,
+  meets_file, reports_folders, write_would_show,
 }
 import ./src/tree { Place, Tree }
 
@@ -309,6 +309,23 @@ pub fn Table.resolve_write<E>(
         and (any layer in place.stack { layer.receives(result, place.inside) })
         and (in_place or is_in_write_layer(place.stack, place.inside, result))
         and (kind == :folder or place.branches.is_empty())
+    }
+  }
+
+  // Whatever kind_of does, editing in place what shows from a writable layer makes no second copy.
+  claim if succeeds and in_place {
+    any place: Place {
+      @tree.leads_to(path, place)
+        and if is_editable(place.stack, place.inside, result.current) { result.is_current() }
+    }
+  }
+
+  // Any other write in place goes to the highest layer that has its folder and can take it.
+  claim if succeeds and in_place {
+    any place: Place {
+      @tree.leads_to(path, place)
+        and (is_editable(place.stack, place.inside, result.current)
+          or follows_parent(place.stack, place.inside, result, kind, kind_of))
     }
   }
 

@@ -67,13 +67,19 @@ pub proof fn write_is_exposed<E>(
     is_written(target.store, inner, item.kind, before, after)
   claim is_exposed(stack, path, item, after)
 
-  if stack.find_where(layer => layer.receives(target, path)) is some(level) {
-    layer = stack[level]
-    joined_names_read_back(inner)
+  joined_names_read_back(inner)
+  prove every layer in stack {
+    if layer.receives(target, path) { inner == layer.root + path }
+  } by {
     joined_names_read_back(layer.root + path)
-    prove inner == layer.root + path
-    prove every upper in stack[..level] { upper.is_clear(path, after) } by {
-      stays_clear(upper, path, target.store, inner, item.kind, before, after)
+  }
+
+  prove every upper in stack {
+    if upper.is_clear(path, before)
+        and (upper.store != target.store or is_apart(upper.root, path, inner, item.kind)) {
+      upper.is_clear(path, after)
     }
+  } by {
+    stays_clear(upper, path, target.store, inner, item.kind, before, after)
   }
 }

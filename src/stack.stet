@@ -18,6 +18,11 @@ pub data Entry { name: Text, kind: Kind }
 // by copying it.
 pub data Destination { store: Text, path: Text, layer: LayerId, current: Item? }
 
+// Whether the write goes to the very item that shows now.
+pub spec fn Destination.is_current(self) -> Bool {
+  @current is some(item) and item.store == @store and item.path == @path and item.layer == @layer
+}
+
 pub table WriteError | message: Str {
   not_mounted        | "nothing is mounted there"
   read_only          | "that mount has no writable layer"
@@ -486,6 +491,46 @@ pub spec fn is_clear_above<E>(
   }
 }
 
+// Whether an item is a writable layer's copy of a path.
+pub spec fn is_editable(stack: [Layer], path: [Name], item: Item?) -> Bool {
+  item is some(shown)
+    and any layer in stack { layer.access == :writable and layer.provides(shown, path) }
+}
+
+// Whether the layer at a level is writable, has a path's parent folder, and would show the write.
+spec fn has_room<E>(
+  stack: [Layer],
+  level: Int,
+  path: [Name],
+  kind: Kind,
+  kind_of: fn(Str, Str) -> Kind? fails E,
+) -> Bool {
+  0 <= level < stack.size
+    and stack[level].access == :writable
+    and not path.is_empty()
+    and stack[level].kind_at(path[..path.size - 1], kind_of) returns some(:folder)
+    and stack[level].would_show(stack[..level], path, kind, kind_of)
+}
+
+// Whether a destination is in the highest layer with room for it, or else where any write would be.
+pub spec fn follows_parent<E>(
+  stack: [Layer],
+  path: [Name],
+  target: Destination,
+  kind: Kind,
+  kind_of: fn(Str, Str) -> Kind? fails E,
+) -> Bool {
+  if every level in 0..stack.size { not has_room(stack, level, path, kind, kind_of) } {
+    return is_in_write_layer(stack, path, target)
+  }
+
+  any level, layer in stack {
+    layer.receives(target, path)
+      and has_room(stack, level, path, kind, kind_of)
+      and every upper in 0..level { not has_room(stack, upper, path, kind, kind_of) }
+  }
+}
+
 // Whether writing an item in a store would make nothing at a path under a root, not even a folder
 // that leads to the item, and no file between the root and the path.
 pub spec fn is_apart(root: [Name], path: [Name], written: [Name], kind: Kind) -> Bool {
@@ -498,6 +543,11 @@ pub fn write_level(stack: [Layer]) -> Size? { stack.find_where(layer => layer.ac
 
 // Returns the level of the writable layer that an item is seen through, if it's in one.
 fn home_level(stack: [Layer], path: [Name], current: Item?) -> Size? {
+  claim (result is not none) == is_editable(stack, path, current)
+  claim if result is some(level) and current is some(item) {
+    level < stack.size and stack[level].access == :writable and stack[level].provides(item, path)
+  }
+
   item = try current
   stack.find_where(layer => layer.access == :writable and layer.item(path, item.kind) == item)
 }
@@ -510,6 +560,17 @@ fn parent_level<E>(
   kind: Kind,
   kind_of: fn(Str, Str) -> Kind? fails E,
 ) -> Size? fails E {
+  claim if succeeds and result is some(level) {
+    level < stack.size and stack[level].access == :writable
+  }
+
+  claim if succeeds and result is some(level) { has_room(stack, level, path, kind, kind_of) }
+  claim every level in 0..stack.size {
+    if succeeds and has_room(stack, level, path, kind, kind_of) {
+      result is some(found) and found <= level
+    }
+  }
+
   if path.is_empty() { return none }
   parent = path[..path.size - 1]
   for level, layer in stack {
@@ -538,6 +599,14 @@ pub fn destination<E>(
   }
 
   claim if succeeds and not in_place { is_in_write_layer(stack, path, result) }
+  claim if succeeds and in_place and is_editable(stack, path, result.current) {
+    result.is_current()
+  }
+
+  claim if succeeds and in_place and not is_editable(stack, path, result.current) {
+    follows_parent(stack, path, result, kind, kind_of)
+  }
+
   claim (fails :not_mounted) == stack.is_empty()
   claim (fails :read_only) == is_read_only(stack)
 
@@ -645,6 +714,10 @@ pub fn any_conceals<E>(
 
 // Whether a write to this layer would be in its own way, as seen through a higher one.
 fn Layer.write_conceals_itself(self, uppers: [Layer], path: [Name], kind: Kind) -> Bool {
+  claim result != every upper in uppers {
+    upper.store != @store or is_apart(upper.root, path, @root + path, kind)
+  }
+
   written = @root + path
   uppers.any(upper => upper.store == @store and upper.would_conceal(path, written, kind))
 }
