@@ -42,7 +42,8 @@ fn main() {
 }
 ```
 
-[demo/main.stet](demo/main.stet) does the same over real folders, lists one, and carries out plans.
+[demo/main.stet](demo/main.stet) does the same over real folders, lists one, writes in place and
+carries out plans.
 
 | Call | What it does |
 |-|-|
@@ -52,12 +53,37 @@ fn main() {
 | `hide(layer, path)`, `unhide(layer, path)` | Conceals a path, and all that's under it, in the layers beneath that one. |
 | `markers(layer)` | Lists a layer's markers as `mount` takes them, or returns none if it's gone. |
 | `resolve(path, kind_of)` | Returns the store and inner path to read, or none. |
-| `resolve_write(path, kind_of, kind)` | Returns where to write a file or make a folder, or fails with the reason. Its `current` is the item to copy first if you're editing. |
+| `resolve_write(path, kind_of, kind, in_place)` | Returns where to write a file or make a folder, or fails with the reason. That's the highest writable layer, unless you ask for `in_place`. Its `current` is the item to copy first if you're editing. |
 | `kind_at(path, kind_of)` | Says whether a virtual path is a file, a folder or nothing. |
 | `list(folder, kind_of, entries_of)` | Merges a folder's listings. |
 | `names_of(store, path, kind_of)` | Returns every virtual path that resolves to a stored item. |
 | `plan_remove(path, kind_of, entries_of, whole_tree)` | Returns how to remove a path. A folder that lists anything needs `whole_tree: true`. |
 | `plan_rename(old_path, new_path, kind_of, entries_of)` | Returns how to rename a file or a whole tree within its mount. |
+
+## Writing in place
+An ordinary write goes to the highest writable layer. To work on a lower one, such as a mod beneath
+the player's layer, pass `in_place: true` with a write of a file or a folder. Here the mod has
+`v2/art/hero.png`, and the player has no `art`.
+
+```stet
+table.mount("/game", "base")
+table.mount("/game", "mod", :writable, root: "v2")
+table.mount("/game", "player", :writable)
+
+hero = table.resolve_write("/game/art/hero.png", kind_of, in_place: true)  // mod:v2/art/hero.png
+sword = table.resolve_write("/game/art/sword.png", kind_of, in_place: true)  // mod:v2/art/sword.png
+usual = table.resolve_write("/game/art/hero.png", kind_of)  // player:art/hero.png
+```
+
+1. If the item that the path shows is in a writable layer, the write goes to that item.
+2. Otherwise it goes to the highest writable layer that already has the path's parent folder and can
+   take the write. Only the immediate parent counts, after aliases. For a name directly under the
+   mount point, that's the layer's root. A layer can't take a write that a higher one would conceal,
+   as it does a name that you've removed.
+3. If there's no such layer, you get the answer that an ordinary write gets.
+
+**Plans don't follow this choice.** Removing and renaming only change the highest writable layer, so
+removing one of the mod's files leaves it in the mod, and puts a marker in the player's layer.
 
 ## Removing and renaming
 Asking for a plan changes nothing. Take its steps in order, and then add its marker, if it has one.
@@ -150,9 +176,11 @@ Whatever your `kind_of` does, even if it reads a disk:
 - Following a path's aliases always ends, and never panics, whatever changes the table has been
   through.
 - What `resolve` returns is at that same path, under the root of one of the winning mount's layers.
-- What `resolve_write` returns is at that same path, under the root of that mount's highest writable
-  layer. It never puts a file on the way to a mount or an alias, and only says `not_mounted` or
-  `read_only` if that's so.
+- What `resolve_write` returns is at that same path, under the root of one of that mount's writable
+  layers, and of the highest unless it's in place. It never puts a file on the way to a mount or an
+  alias, and only says `not_mounted` or `read_only` if that's so.
+- If an accepted write is in place and its `current` is in a writable layer, it goes to that very
+  item, so it makes no second copy.
 - A plan for good paths is refused as `busy` exactly when one of them is.
 - A plan's steps change nothing outside the mount's highest writable layer, except to make folders
   above its root, and any marker is for that layer. That those folders are missing is only tested.
@@ -167,9 +195,11 @@ For a `kind_of` that has no effects, and so always gives the same answers:
   layer's root. Spotting a file on the way relies on your reporting the folders above it.
 - No layer above a write has a copy, a marker or a file in its way, or would get one from that write
   by sharing its store.
-- An accepted write reads back: once the store has that item, with nothing else new but the folders
-  that lead to it, `resolve` gives that item for the path, unless a store fails. This too relies on
-  your reporting the folders above each file.
+- An accepted write in place whose `current` isn't in a writable layer goes to the highest writable
+  one that has the parent folder and where it would show, or else to the highest writable one.
+- An accepted write reads back, in place or not: once the store has that item, with nothing else new
+  but the folders that lead to it, `resolve` gives that item for the path, unless a store fails. This
+  too relies on your reporting the folders above each file.
 - No name from `names_of` is refused as a path, and if `resolve` answers for one, it gives that same
   item. Any path that resolves to the item is among the names, in its plain spelling.
 
@@ -184,8 +214,8 @@ the rules above, with `..` anywhere in a path, and also these:
 - No two layers of a table get the same id.
 - A reverse lookup ends, and gives each name once, in order.
 - What `list` returns, and that it agrees with reads.
-- A valid write is accepted, and any other is refused for exactly the model's reason. That's also
-  tried on small stacks whose layers overlap in one store.
+- A valid write is accepted, in place or not, and any other is refused for exactly the model's
+  reason. That's also tried on small stacks whose layers overlap in one store.
 - A plan is refused for exactly the model's reason, or else each of its steps works on stores that are
   as strict as a disk, and it has a marker just if one is needed.
 - Once a plan is carried out, the old path is gone, and a rename's new path shows exactly what the
@@ -198,6 +228,8 @@ Other tests make each question to a store fail in turn, count those questions, a
 A lookup takes about a microsecond with 10,000 mounts and as many aliases, apart from your `kind_of`.
 - A long path costs time in proportion to its length, for each layer and alias that it meets and each
   stored folder that's asked about on its way. Each `..` follows those aliases again.
+- A write in place also asks each writable layer about the parent folder, until one can take it.
+  With 1,000 layers, it takes under a millisecond.
 - A mount's or an alias's own path takes memory in proportion to the square of its depth.
 - `unmount`, `markers`, `beneath` and `names_of` look through the whole table, the last once for each
   name it finds. `alias` looks through all the mounts and aliases that its target may lead to.

@@ -70,10 +70,11 @@ fn play(folders: Folders) {
   folders.save("base", "art/spider.txt", "eight legs")
   folders.save("base", "art/tree.txt", "an oak")
   folders.save("mod", "v2/art/hero.txt", "a wizard")
+  folders.save("mod", "v2/mod.ini", "version 1")
 
   var table = Table()
   table.mount("/game", "base")
-  mod = table.mount("/game", "mod", root: "v2")
+  mod = table.mount("/game", "mod", :writable, root: "v2")
   player = table.mount("/game", "player", :writable)
   table.hide(mod, "/game/art/spider.txt")
   table.alias("/skin", "/game/art")
@@ -85,6 +86,15 @@ fn play(folders: Folders) {
   target = table.resolve_write("/skin/tree.txt", (store, inner) => folders.kind_of(store, inner))
   folders.save(target.store, target.path, "a palm")
   show(table, folders, "/game/art/tree.txt")
+
+  // The mod's author edits its file where it is, and leaves no copy in the player's layer.
+  original = table.resolve_write(
+    "/game/mod.ini",
+    (store, inner) => folders.kind_of(store, inner),
+    in_place: true,
+  )
+  folders.save(original.store, original.path, "version 2")
+  show(table, folders, "/game/mod.ini")
 
   entries = table.list(
     "/skin",

@@ -14,6 +14,7 @@ test "the demo reads, hides, writes, lists, reverses, renames and removes" {
     "/skin/spider.txt isn't there",
     "refused: /game/../secret has a .. that isn't allowed to step out of its folder",
     "/game/art/tree.txt is player:art/tree.txt, a palm",
+    "/game/mod.ini is mod:v2/mod.ini, version 2",
     "/skin has hero.txt, tree.txt",
     "the mod's hero is at /game/art/hero.txt and /skin/hero.txt",
     "/game/old/art/hero.txt is player:old/art/hero.txt, a wizard",
