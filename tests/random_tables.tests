@@ -301,12 +301,17 @@ fn check_write(world: World, model: Model, path: Str, kind: Kind) {
 }
 
 fn check_write_as(world: World, model: Model, path: Str, kind: Kind, in_place: Bool) {
+  shown = model.item(world.stores, path)
+  is_edit_in_place = in_place
+    and shown?.kind == kind
+    and model.sheets.any(sheet => sheet.is_writable and sheet.id == shown?.layer)
+
   expected = (if in_place {
     model.destination_in_place(world.stores, path, kind)
   } else {
     model.destination(world.stores, path, kind)
   }) catch reason {
-    expect world.refusal(path, kind, in_place) == reason
+    expect world.refusal(path, kind, in_place) == reason and not is_edit_in_place
 
     // Asking for it in place never costs a write that would have been accepted.
     expect world.refusal(path, kind) is not none
@@ -320,10 +325,7 @@ fn check_write_as(world: World, model: Model, path: Str, kind: Kind, in_place: B
   expect after.read(path) == written and after.kind_at(path) == kind
 
   // Editing in place what shows from a writable layer adds nothing to any store.
-  shown = model.item(world.stores, path)
-  if in_place and model.sheets.any(sheet => sheet.is_writable and sheet.id == shown?.layer) {
-    expect after.stores == world.stores
-  }
+  if is_edit_in_place { expect after.stores == world.stores }
 
   // Removing the file and hiding its path leaves nothing there.
   if kind == :file {
