@@ -161,10 +161,13 @@ refuses the whole mount.
 ## What's proved
 These are proved of the calls that you make, for any table and any text of a path.
 
-`mount`, `alias`, `hide` and their opposites record just what you asked for, and leave every other
-layer, alias and marker as it was. One that fails changes nothing. That they accept each valid change
-is only tested. `markers` gives just the markers that a layer holds, each once and in order, and
-gives none only for a layer that's gone.
+Changing the table:
+- `mount`, `alias`, `hide` and their opposites record just what you asked for, and one that fails
+  changes nothing. That they accept each valid change is only tested.
+- They leave every other layer, alias and marker as it was. One part of that is only tested: that
+  `mount` refuses an alias's own path, and doesn't replace the alias.
+- `markers` gives just the markers that a layer holds, each once and in order, and gives none only
+  for a layer that's gone.
 
 Whatever your `kind_of` does, even if it reads a disk:
 - A `..` that steps out of a mount, an alias or the top is refused, including out of a mount that's
@@ -173,35 +176,41 @@ Whatever your `kind_of` does, even if it reads a disk:
   backslash or a NUL, and for nothing else.
 - The deepest mount or alias on a path wins. An alias leads to its target followed by the rest of the
   path, and so on until no alias is left.
-- Following a path's aliases always ends, and never panics, whatever changes the table has been
-  through.
-- What `resolve` returns is at that same path, under the root of one of the winning mount's layers.
-- What `resolve_write` returns is at that same path, under the root of one of that mount's writable
-  layers, and of the highest unless it's in place. It never puts a file on the way to a mount or an
-  alias, and only says `not_mounted` or `read_only` if that's so.
+- Following a path's aliases always ends, and never panics.
+- What `resolve` returns is that path's place in one of the winning mount's layers, under its root.
+- What `resolve_write` returns is that path's place in one of the winning mount's writable layers.
+  Unless the write is in place, that's the highest of them.
+- `resolve_write` never accepts a file at a path that has a mount or an alias under it, and only says
+  `not_mounted` or `read_only` if that's so.
 - If an accepted write is in place and its `current` is in a writable layer, it goes to that very
   item, so it makes no second copy.
-- A plan for good paths is refused as `busy` exactly when one of them is.
-- A plan's steps change nothing outside the mount's highest writable layer, except to make folders
-  above its root, and any marker is for that layer. That those folders are missing is only tested.
+- A plan whose paths aren't bad is refused as `busy` exactly when one of them is a mount or an alias,
+  or leads to one.
+- A plan's steps only change what's under the root of the mount's highest writable layer, or make
+  folders above that root, and any marker is for that layer. Another layer or mount that shows the
+  same part of the store sees those changes, even if it's read-only. That a plan changes the right
+  items, and only makes folders that are missing, is only tested.
 
-For a `kind_of` that has no effects, and so always gives the same answers:
+The rest is proved for a `kind_of` that has no effects, such as a lookup in an index in memory. One
+that reads a disk runs the same code, but these proofs don't cover it. Where a rule depends on
+spotting a file on the way to a path, it also relies on your reporting the folders above each file.
 - `resolve` returns a layer's copy exactly when it exists and no higher layer has a copy, a marker or
-  a file in the way, unless it's a file on the way to a mount or an alias. So a marker never affects
-  its own layer or those above.
-- `kind_at` gives the kind of that item, or a folder on the way to a mount or an alias.
-- A write's `current` is what the path resolves to now. Neither that nor a stored item at the
-  destination is of the other kind, and the store has no file on the way there, even above the
-  layer's root. Spotting a file on the way relies on your reporting the folders above it.
-- No layer above a write has a copy, a marker or a file in its way, or would get one from that write
-  by sharing its store.
-- An accepted write in place whose `current` isn't in a writable layer goes to the highest writable
-  one that has the parent folder and where it would show, or else to the highest writable one.
-- An accepted write reads back, in place or not: once the store has that item, with nothing else new
-  but the folders that lead to it, `resolve` gives that item for the path, unless a store fails. This
-  too relies on your reporting the folders above each file.
-- No name from `names_of` is refused as a path, and if `resolve` answers for one, it gives that same
-  item. Any path that resolves to the item is among the names, in its plain spelling.
+  a file in the way. So a marker never affects its own layer or those above. The one exception is a
+  file at a path that has a mount or an alias under it, which is never returned.
+- `kind_at` gives the kind of that item, or `:folder` for a path with a mount or an alias under it.
+- A write's `current` is what the path resolves to now.
+- An accepted write never turns a file into a folder or a folder into a file, either in what you see
+  or in the store. The store has no file on the way to it, even above the layer's root.
+- No layer above an accepted write has a copy, a marker or a file in its way, or would get one from
+  that write by sharing its store.
+- If an accepted write is in place and no writable layer's item shows there, it goes to the highest
+  writable layer that has the parent folder and where it would show. If there's none, it goes to the
+  highest writable layer.
+- An accepted write reads back, in place or not. Once you've made that item and the folders that lead
+  to it, and nothing else, `resolve` gives that item for the path, unless a store fails.
+- When `names_of` answers, each name resolves to that same item, unless a store fails. Every path
+  that resolves to the item is among the names, written without `.`, `..` or extra slashes. That it
+  accepts each valid path is only tested.
 
 ## What's checked on every call
 - A name in a path is never empty, `.` or `..`, and has no slash, backslash or NUL. So an inner path
