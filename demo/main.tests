@@ -54,3 +54,51 @@ test "a link in a store can't be used to write to a read-only one" {
   expect folders.save(target.store, target.path, "no legs") fails io.Error { reason: :link, .. }
   expect io.read_text("stores/base/art/spider.txt") == "eight legs"
 }
+
+// The player's layer is over the base game's, which has one picture.
+fn new_game(folders: Folders) -> Table {
+  folders.save("base", "art/hero.png", "a knight")
+  folders.top.make_folders("player")
+
+  var table = Table()
+  table.mount("/game", "base")
+  table.mount("/game", "player", :writable)
+  table.alias("/skin", "/game/art")
+  table
+}
+
+fn remove(edit table: Table, folders: Folders, path: Str, whole_tree: Bool = false) {
+  plan = table.plan_remove(
+    path,
+    (store, inner) => folders.kind_of(store, inner),
+    (store, inner) => folders.entries_of(store, inner),
+    whole_tree,
+  )
+  carry_out(edit table, folders, plan)
+}
+
+fn read(table: Table, folders: Folders, path: Str) -> Text? {
+  item = try table.resolve(path, (store, inner) => folders.kind_of(store, inner))
+  folders.top.read_text(path_in(item.store, item.path))
+}
+
+test "a link stops its folder's removal, and the names beside it can still be listed and read" {
+  folders = empty_folders()
+  var table = new_game(folders)
+  folders.top.make_folders("player/saves")
+  file_details.make_symlink("one.sav", "stores/player/saves/latest")
+  expect remove(edit table, folders, "/game/saves") fails overlay.PlanError.not_empty
+  expect io.exists("stores/player/saves/latest")
+
+  folders.save("player", "saves/one.sav", "level 1")
+  expect table.list(
+    "/game/saves",
+    (store, inner) => folders.kind_of(store, inner),
+    (store, inner) => folders.entries_of(store, inner),
+  ) == [Entry { name: "one.sav", kind: :file }]
+  expect read(table, folders, "/game/saves/one.sav") == "level 1"
+  expect read(table, folders, "/game/saves/latest") is none
+
+  remove(edit table, folders, "/game/saves", whole_tree: true)
+  expect not io.exists("stores/player/saves")
+}

@@ -1,4 +1,5 @@
-import ./game { game }
+import overlay { Entry }
+import ./game { game, new_game }
 import ./world { World }
 
 test "a file's writable copy is removed, and it's only hidden if a lower one would show" {
@@ -28,6 +29,50 @@ test "a folder whose names have all been removed is empty" {
   for name in ["hero", "spider", "tree"] { _ = world.remove("/skin/{name}.png") }
   expect world.remove("/game/art") == "remove player:art, hide /game/art"
   expect world.table.markers(player)?.size == 4
+}
+
+test "a folder isn't empty if its writable copy has a name that no path can reach" {
+  var (world, _) = new_game(["player:saves/slot\\1.sav"])
+  expect world.list("/game/saves") == ""
+  expect world.remove("/game/saves") fails :not_empty
+  expect world.remove("/game/saves", whole_tree: true) == "remove player:saves"
+}
+
+test "such a name is refused before an overlap or a higher layer, even one that conceals it" {
+  var (world, player) = new_game(["player:saves/slot\\1.sav", "patch:saves/"])
+  match each(0..3) {
+    0 => _ = world.table.mount("/game", "player", beneath: player)
+    1 => _ = world.table.mount("/game", "patch")
+    else => _ = world.table.mount("/game", "patch", markers: ["saves"])
+  }
+
+  expect world.remove("/game/saves") fails :not_empty
+}
+
+test "such a name doesn't count in another layer, where it isn't deleted" {
+  var (world, player) = new_game(["base:saves/slot\\1.sav"])
+  expect world.plan_remove("/game/saves").marker?.layer == player
+  expect world.remove("/game/saves") == "hide /game/saves"
+}
+
+test "a folder is empty if its store only lists dots and empty names" {
+  var (world, _) = new_game(["player:saves/"])
+  plan = world.table.plan_remove(
+    "/game/saves",
+    (store, inner) => world.stores.kind_of(store, inner),
+    (_, _) => [".", "..", ""].map(name => Entry { name, kind: :folder }),
+  )
+  expect world.carry_out(plan) == "remove player:saves"
+}
+
+test "a name that a higher layer hides isn't deleted, even if only a listing knows of it" {
+  var (world, _) = new_game(["player:saves/"])
+  world.table.mount("/game", "patch", markers: ["saves/latest"])
+  expect world.table.plan_remove(
+    "/game/saves",
+    (store, inner) => world.stores.kind_of(store, inner),
+    (_, _) => [Entry { name: "latest", kind: :file }],
+  ) fails :shadowed
 }
 
 test "a mount, an alias and the way to either are busy" {
