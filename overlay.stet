@@ -12,7 +12,7 @@ import ./src/changes { differ_only_at, has_extra, has_just_markers, layers_at, s
 import ./src/path_map { PathMap }
 import ./src/paths { Name, inner_text, parse_downward, virtual_text, walked }
 import ./src/plan { keeps_to_write_layer }
-import ./src/planning
+import ./src/planning { has_nothing_to_lose }
 import ./src/points { Points, is_busy, is_refused, serving_stack }
 import ./src/read_back { is_written, write_is_exposed }
 import ./src/reverse { reads }
@@ -412,6 +412,14 @@ pub fn Table.plan_remove<E>(
     any names: List<Name> {
       names == walked(path.parts('/'))
         and keeps_to_write_layer(result, serving_stack(@points(), names))
+    }
+  }
+
+  // Unless you ask for the whole tree, that layer has nothing inside the path to lose.
+  claim if succeeds and not whole_tree {
+    any place: Place {
+      @tree.leads_to(path, place)
+        and has_nothing_to_lose(place.stack, place.inside, kind_of, entries_of)
     }
   }
 

@@ -2,7 +2,7 @@
 
 import ./paths { Name, virtual_text }
 import ./plan { Action, NewMarker, Plan, keeps_to_write_layer, make_plan }
-import ./points { is_busy, serving_stack }
+import ./points { inside_mount, is_busy, serving_stack }
 import ./stack {
   Entry, Kind, Layer, Version, any_conceals, find, is_way_blocked, merge, stored_kind, versions_of,
   write_level,
@@ -28,6 +28,27 @@ PlanError is Shown {
   fn text(self) -> Text { @message }
 }
 
+// Whether the highest writable layer has no folder at a path, or one in which its store lists
+// nothing but ".", ".." and empty names.
+pub spec fn has_nothing_to_lose<E>(
+  stack: [Layer],
+  path: [Name],
+  kind_of: fn(Str, Str) -> Kind? fails E,
+  entries_of: fn(Str, Str) -> List<Entry> fails E,
+) -> Bool {
+  any level, layer in stack {
+    layer.access == :writable
+      and (every upper in stack[..level] { upper.access == :read_only })
+      and every inner: Text {
+        if inner == (layer.root + path).join("/")
+            and kind_of(layer.store, inner) returns some(:folder)
+            and entries_of(layer.store, inner) returns entries {
+          every entry in entries { entry.name == "" or entry.name == "." or entry.name == ".." }
+        }
+      }
+  }
+}
+
 pub fn removal<E>(
   tree: Tree,
   names: [Name],
@@ -38,6 +59,18 @@ pub fn removal<E>(
   claim (fails :busy) == is_busy(tree.points.entries, names)
   claim if succeeds {
     keeps_to_write_layer(result, serving_stack(tree.points.entries, names))
+  }
+
+  claim if succeeds and not is_whole_tree {
+    any inside: List<Name> {
+      inside == inside_mount(tree.points.entries, names)
+        and has_nothing_to_lose(
+          serving_stack(tree.points.entries, names),
+          inside,
+          kind_of,
+          entries_of,
+        )
+    }
   }
 
   if tree.is_busy(names) { fail :busy }

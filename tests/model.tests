@@ -20,6 +20,9 @@ pub data Model { sheets: List<Sheet> = [], aliases: Map<Text, Text> = Map() }
 
 pub fn is_within(path: Str, folder: Str) -> Bool { "{path}/".starts_with("{folder}/") }
 
+// Whether no path can lead to what a store has at this one.
+pub fn is_unreachable(path: Str) -> Bool { path.contains("\\") or path.contains("\0") }
+
 pub fn Model.points(self) -> List<Text> { @sheets.map(sheet => sheet.at) + @aliases.keys() }
 
 fn Model.winner(self, path: Str) -> Text? {
@@ -57,6 +60,7 @@ pub fn Model.picture(self, stores: Stores, path: Str) -> Map<Text, Item> {
       stored = if inner == "" { "" } else { "/{inner}" }
       if store != sheet.store or not is_within(stored, sheet.root) { continue }
       spot = sheet.at + stored[sheet.root.size..]
+      if is_unreachable(spot) { continue }
       if kind == :file { picture.retain((painted, _) => not is_within(painted, spot)) }
       picture[spot] = Item { store, path: inner, kind, layer: sheet.id }
     }

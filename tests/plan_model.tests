@@ -1,7 +1,7 @@
 // When the model refuses to remove or rename a path, in the order of NOTES.md.
 
 import overlay { PlanError }
-import ./model { Model, Sheet, is_within }
+import ./model { Model, Sheet, is_unreachable, is_within }
 import ./stores { Stores }
 
 // Remove a path, or give it a new one.
@@ -28,6 +28,10 @@ pub fn refusal(model: Model, stores: Stores, path: Str, request: Request) -> Pla
   if request == :remove and picture.any((shown, _) => shown.starts_with("{source}/")) {
     return :not_empty
   }
+
+  has_unreachable_name = held(stores, writable, source)
+    .any(spot => spot.cut_last('/').0 == source and is_unreachable(spot))
+  if request == :remove and kind == :folder and has_unreachable_name { return :not_empty }
 
   if real_paths.get(1) is some(target) {
     if target == source { return none }
@@ -86,7 +90,8 @@ fn is_shadowed(model: Model, stores: Stores, writable: Sheet, path: Str) -> Bool
   level = sheets.find(writable) else panic("it serves the path")
   picture = model.picture(stores, path)
   sheets[level + 1..].any(higher => held(stores, higher, path).has(path))
-    or held(stores, writable, path).any(spot => picture.get(spot)?.layer != writable.id)
+    or held(stores, writable, path)
+      .any(spot => not is_unreachable(spot) and picture.get(spot)?.layer != writable.id)
 }
 
 // Puts all that would arrive in a copy of the stores, and sees whether it shows.

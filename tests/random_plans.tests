@@ -18,6 +18,12 @@ test "plans for a tall stack agree with the model" (seed: u64) {
   for path in paths_to_depth(1) { check_requests(edit trial, "/m", "/n{path}") }
 }
 
+test "plans agree with the model where stores have names that no path can reach" (seed: u64) {
+  var trial = Trial.stacked(seed)
+  trial.add_unreachable_names()
+  for path in paths_to_depth(2) { check_requests(edit trial, "/m", "/m{path}") }
+}
+
 fn check_requests(edit trial: Trial, top: Str, path: Str) {
   var requests: List<Request> = [:remove, :remove_tree]
   for _ in 0..6 { requests.push(:rename(top + trial.path(4))) }
@@ -39,9 +45,15 @@ fn check(world: World, model: Model, path: Str, request: Request) {
     return
   }
 
-  expect expected is none and plan.steps().count() == plan.step_count()
   var after = copy world
   done = after.carry_out(plan)
+
+  // Whatever the model says, only a whole tree's removal may delete more than the item itself.
+  if request == :remove {
+    expect after.stores.kinds.size >= world.stores.kinds.size - 1
+  }
+
+  expect expected is none and plan.steps().count() == plan.step_count()
   source = model.real_path(path)
   target = if request is :rename(new_path) { model.real_path(new_path) } else { none }
   if target == source {

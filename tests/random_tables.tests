@@ -8,6 +8,7 @@ import ./world { World }
 // With so few names, mounts, aliases and items keep colliding. One is a prefix of the other.
 const names: List<Text> = ["a", "ab"]
 const store_names: List<Text> = ["x", "y", "z"]
+const unreachable_names: List<Text> = ["a\\b", "a\0"]
 
 pub fn paths_to_depth(depth: Int) -> List<Text> {
   var paths: List<Text> = [""]
@@ -58,6 +59,15 @@ pub fn Trial.stacked(seed: u64, writable_odds: Int = 4) -> Trial {
   trial.world.table.alias("/n", "/m/a")
   trial.model.aliases["/n"] = "/m/a"
   trial
+}
+
+// Gives about half of the stores' folders an item whose name no path can reach.
+pub fn Trial.add_unreachable_names(edit self) {
+  for (store, inner) in @world.stores.kinds.filter((_, kind) => kind == :folder).keys() {
+    if @rng.below(2) == 0 { continue }
+    path = "{inner}/{@pick(unreachable_names)}"
+    expect @world.stores.create(store, path.trim_prefix("/"), @kind())
+  }
 }
 
 fn Trial.pick(edit self, choices: [Text]) -> Text { choices[@rng.below(choices.size)] }
