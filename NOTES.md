@@ -18,6 +18,7 @@ None.
    its root.
 10. Editing in place a file that shows from a writable layer never makes a second copy of it.
 11. A write only goes to a lower writable layer if I ask for it to be in place.
+12. Removing a folder never deletes anything inside it, unless I ask for the whole tree.
 
 ## Other rules
 - A leading slash is optional, and empty names and `.` are ignored. A backslash or a NUL is refused.
@@ -71,8 +72,9 @@ None.
   store is missing, a rename makes its top, `""`, like any other folder.
 - The old path gets a marker only if a lower layer would otherwise show there. Existing markers stay
   where they are.
-- A folder that lists anything is only removed as a whole tree. One that lists nothing goes with any
-  names in it that no path could reach.
+- A folder isn't empty if it lists anything, or if the highest writable layer's copy has a name that no
+  path can reach, even where a higher layer conceals that copy. An empty name, `.` and `..` don't
+  count. With the demo's stores, anything that's neither a file nor a folder does.
 - A rename makes missing parents, moves the writable layer's part in one step, and then copies what
   shows from lower layers, in the order of listings, each folder before its contents. What's hidden
   stays behind. It may replace a file with a file.

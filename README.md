@@ -57,7 +57,7 @@ carries out plans.
 | `kind_at(path, kind_of)` | Says whether a virtual path is a file, a folder or nothing. |
 | `list(folder, kind_of, entries_of)` | Merges a folder's listings. |
 | `names_of(store, path, kind_of)` | Returns every virtual path that resolves to a stored item. |
-| `plan_remove(path, kind_of, entries_of, whole_tree)` | Returns how to remove a path. A folder that lists anything needs `whole_tree: true`. |
+| `plan_remove(path, kind_of, entries_of, whole_tree)` | Returns how to remove a path. A folder that isn't empty needs `whole_tree: true`. |
 | `plan_rename(old_path, new_path, kind_of, entries_of)` | Returns how to rename a file or a whole tree within its mount. |
 
 ## Writing in place
@@ -122,7 +122,7 @@ A bad path is a `PathError`. After that, a refusal is the first `PlanError` that
 | `not_found` | Nothing is at the old path. |
 | `other_mount` | The new path isn't in the same mount, after aliases. |
 | `read_only` | No layer is writable. Past here, renaming to the same place gives an empty plan. |
-| `not_empty` | The folder to remove lists something, and you didn't ask for the whole tree. |
+| `not_empty` | You didn't ask for the whole tree, and the folder lists something, or the writable layer's copy has a name that no path can reach. An empty name, `.` and `..` don't count. |
 | `under_itself` | The new path is under the old. |
 | `taken` | Something is at the new path, and they aren't both files. |
 | `file_in_way` | A file is on the way to the new path, as for a write. |
@@ -152,6 +152,9 @@ refuses the whole mount.
 - Inner paths are relative to the store, as in `art/hero.png`, and never have a `..`.
 - The table can't see symbolic links, so don't follow one at any name of a path, to read or to write.
   Even one that stays in its store can get past a marker or a layer's root. `io.Folder` follows none.
+- `entries_of` has to list all that a folder holds, or a removal will take it to be empty. Give a link,
+  or anything else that's neither a file nor a folder, a name that no path can reach. The demo adds a
+  NUL to it.
 - Names are compared byte for byte. If a store ignores case or has other spellings of a name, have
   `kind_of` fail for all but the exact one, or another spelling will get past a marker or a deeper
   mount. Returning none isn't enough, since a write then takes the name to be free. A rename doesn't
@@ -191,9 +194,10 @@ Whatever your `kind_of` does, even if it reads a disk:
   same part of the store sees those changes, even if it's read-only. That a plan changes the right
   items, and only makes folders that are missing, is only tested.
 
-The rest is proved for a `kind_of` that has no effects, such as a lookup in an index in memory. One
-that reads a disk runs the same code, but these proofs don't cover it. Where a rule depends on
-spotting a file on the way to a path, it also relies on your reporting the folders above each file.
+The rest is proved for a `kind_of` and an `entries_of` that have no effects, such as lookups in an
+index in memory. Those that read a disk run the same code, but these proofs don't cover them. Where a
+rule depends on spotting a file on the way to a path, it also relies on your reporting the folders
+above each file.
 - `resolve` returns a layer's copy exactly when it exists and no higher layer has a copy, a marker or
   a file in the way. So a marker never affects its own layer or those above. The one exception is a
   file at a path that has a mount or an alias under it, which is never returned.
@@ -208,6 +212,9 @@ spotting a file on the way to a path, it also relies on your reporting the folde
   highest writable layer.
 - An accepted write reads back, in place or not. Once you've made that item and the folders that lead
   to it, and nothing else, `resolve` gives that item for the path, unless a store fails.
+- If a removal is accepted without `whole_tree`, the highest writable layer has no folder there, or
+  one for which `entries_of` gives nothing but `.`, `..` and empty names. That the plan removes no
+  other path is only tested.
 - When `names_of` answers, each name resolves to that same item, unless a store fails. Every path
   that resolves to the item is among the names, written without `.`, `..` or extra slashes. That it
   accepts each valid path is only tested.

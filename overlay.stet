@@ -395,8 +395,8 @@ pub proof fn write_is_read_back<E>(
   }
 }
 
-// Returns how to remove a path. A folder that lists anything is refused unless whole_tree is set.
-// entries_of is as for list.
+// Returns how to remove a path. Unless whole_tree is set, a folder is refused if it lists anything,
+// or its writable copy has a name that no path can reach. entries_of is as for list.
 pub fn Table.plan_remove<E>(
   self,
   path: Str,

@@ -25,9 +25,13 @@ fn Folders.kind_of(self, store: Str, inner: Str) -> Kind? {
   kind_in(try stat)
 }
 
+// A link, a pipe or a device gets a name that no path can reach. So the table leaves it out of
+// listings, but knows that its folder isn't empty.
 fn Folders.entries_of(self, store: Str, inner: Str) -> List<Entry> {
-  @top.list(path_in(store, inner))
-    .filter_map(entry => Entry { name: entry.name, kind: try kind_in(entry.stat) })
+  @top.list(path_in(store, inner)).map(entry => match kind_in(entry.stat) {
+    some(kind) => Entry { name: entry.name, kind }
+    none => Entry { name: "{entry.name}\0", kind: :file }
+  })
 }
 
 fn Folders.save(self, store: Str, inner: Str, text: Str) {

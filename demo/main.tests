@@ -82,11 +82,16 @@ fn read(table: Table, folders: Folders, path: Str) -> Text? {
   folders.top.read_text(path_in(item.store, item.path))
 }
 
-test "a link stops its folder's removal, and the names beside it can still be listed and read" {
+test "a link or a pipe stops its folder's removal, and the names beside it are listed and read" {
   folders = empty_folders()
   var table = new_game(folders)
   folders.top.make_folders("player/saves")
-  file_details.make_symlink("one.sav", "stores/player/saves/latest")
+  if each(true, false) {
+    file_details.make_symlink("one.sav", "stores/player/saves/latest")
+  } else {
+    file_details.make_pipe("stores/player/saves/latest", 0x180)
+  }
+
   expect remove(edit table, folders, "/game/saves") fails overlay.PlanError.not_empty
   expect io.exists("stores/player/saves/latest")
 

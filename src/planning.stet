@@ -1,6 +1,6 @@
 // Works out how to remove or rename a path by changing only its mount's highest writable layer.
 
-import ./paths { Name, virtual_text }
+import ./paths { Name, is_name, virtual_text }
 import ./plan { Action, NewMarker, Plan, keeps_to_write_layer, make_plan }
 import ./points { inside_mount, is_busy, serving_stack }
 import ./stack {
@@ -39,13 +39,21 @@ pub spec fn has_nothing_to_lose<E>(
   any level, layer in stack {
     layer.access == :writable
       and (every upper in stack[..level] { upper.access == :read_only })
-      and every inner: Text {
-        if inner == (layer.root + path).join("/")
-            and kind_of(layer.store, inner) returns some(:folder)
-            and entries_of(layer.store, inner) returns entries {
-          every entry in entries { entry.name == "" or entry.name == "." or entry.name == ".." }
-        }
+      and if layer.kind_at(path, kind_of) returns some(:folder) {
+        lists_only_dots(layer, path, entries_of)
       }
+  }
+}
+
+spec fn lists_only_dots<E>(
+  layer: Layer,
+  folder: [Name],
+  entries_of: fn(Str, Str) -> List<Entry> fails E,
+) -> Bool {
+  any inner: Text {
+    inner == (layer.root + folder).join("/")
+      and entries_of(layer.store, inner) returns entries
+      and every entry in entries { entry.name == "" or entry.name == "." or entry.name == ".." }
   }
 }
 
@@ -79,15 +87,54 @@ pub fn removal<E>(
   path = place.inside
   shown = versions_of(stack, path, kind_of).first() else fail :not_found
   level = write_level(stack) else fail :read_only
+  var contents = List<Entry>()
   if shown.kind == :folder and not is_whole_tree {
-    if not merge(stack, path, kind_of, entries_of).is_empty() { fail :not_empty }
+    contents = contents_of(stack[level], path, kind_of, entries_of)
+    if contents.any(entry => not is_name(entry.name)) { fail :not_empty }
+    if lists_anything(stack, level, path, contents, kind_of, entries_of) { fail :not_empty }
   }
 
   if has_overlap(stack, level, path, path) { fail :overlap }
-  if is_pinned(stack, level, path, shown, kind_of) { fail :shadowed }
+
+  // If the folder has contents that aren't listed, a higher layer conceals them.
+  if not contents.is_empty() or is_pinned(stack, level, path, shown, kind_of) { fail :shadowed }
 
   actions: List<Action> = if shown.level == level { [:remove] } else { [] }
   make_plan(stack, level, path, path, actions, marker_for(place, level, kind_of))
+}
+
+// Returns all that a layer's copy of a folder holds, whether or not a path can reach it.
+fn contents_of<E>(
+  layer: Layer,
+  folder: [Name],
+  kind_of: fn(Str, Str) -> Kind? fails E,
+  entries_of: fn(Str, Str) -> List<Entry> fails E,
+) -> List<Entry> fails E {
+  claim if succeeds and result.is_empty() and layer.kind_at(folder, kind_of) returns some(:folder) {
+    lists_only_dots(layer, folder, entries_of)
+  }
+
+  if layer.kind_at(folder, kind_of) != :folder { return [] }
+  entries_of(layer.store, layer.inner_path(folder))
+    .filter(entry => entry.name is not ("" | "." | ".."))
+}
+
+// Whether a folder lists anything. It's given one layer's contents, so as not to ask for them
+// again.
+fn lists_anything<E>(
+  stack: [Layer],
+  level: Size,
+  folder: [Name],
+  contents: [Entry],
+  kind_of: fn(Str, Str) -> Kind? fails E,
+  entries_of: fn(Str, Str) -> List<Entry> fails E,
+) -> Bool fails E {
+  known = (stack[level].store, stack[level].inner_path(folder))
+  listed = merge(stack, folder, kind_of, (store, inner) => {
+    if (store, inner) == known { copy contents } else { entries_of(store, inner) }
+  })
+
+  not listed.is_empty()
 }
 
 pub fn renaming<E>(

@@ -380,6 +380,19 @@ fn any_file_on_way<E>(layers: [Layer], path: [Name], kind_of: fn(Str, Str) -> Ki
 // One layer's copy of a path.
 pub data Version { level: Size, kind: Kind }
 
+// Whether a version is a copy of a path, and no layer above it has one.
+spec fn is_highest<E>(
+  stack: [Layer],
+  path: [Name],
+  version: Version,
+  kind_of: fn(Str, Str) -> Kind? fails E,
+) -> Bool {
+  version.level < stack.size
+    and stack[version.level].kind_at(path, kind_of) returns some(kind)
+    and kind == version.kind
+    and every upper in stack[..version.level] { upper.kind_at(path, kind_of) returns none }
+}
+
 // Returns a path's copies from the highest down, as far as a marker or a file that conceals the
 // rest. The first is the one that shows. If that's a folder, the other folders are merged with it.
 pub fn versions_of<E>(
@@ -387,8 +400,16 @@ pub fn versions_of<E>(
   path: [Name],
   kind_of: fn(Str, Str) -> Kind? fails E,
 ) -> List<Version> fails E {
+  claim if succeeds and result.first() is some(shown) { is_highest(stack, path, shown, kind_of) }
+
   var versions = List<Version>()
   for level, layer in stack {
+    invariant if versions.first() is some(shown) {
+      is_highest(stack, path, shown, kind_of)
+    } else {
+      every upper in stack[..level] { upper.kind_at(path, kind_of) returns none }
+    }
+
     if layer.kind_at(path, kind_of) is some(kind) {
       versions.push(Version { level, kind })
       if kind == :file { break }
