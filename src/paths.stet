@@ -17,6 +17,9 @@ PathError is Shown {
 // Some stores take a backslash as a separator, or stop reading at a NUL. Either could smuggle a
 // parent step past us, as in `..\secret`.
 pub fn is_name(text: Str) -> Bool {
+  // Every inner path is made of names, so none of them has a drive.
+  claim if result { not is_drive(text) }
+
   text != ""
     and text != "."
     and text != ".."
@@ -32,7 +35,12 @@ pub spec fn walked(steps: [[u8]]) -> [[u8]] {
 }
 
 pub spec fn has_bad_step(steps: [[u8]]) -> Bool {
-  any step in steps { step.has('\\') or step.has(0) }
+  any step in steps { step.has('\\') or step.has(0) or is_drive(step) }
+}
+
+// Whether Windows would take a name as a drive, or as a path on one.
+spec fn is_drive(name: [u8]) -> Bool {
+  name.size >= 2 and name[1] == ':' and ('a' <= name[0] <= 'z' or 'A' <= name[0] <= 'Z')
 }
 
 // Whether one of the steps is a ".." that's taken in this folder.

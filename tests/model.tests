@@ -21,7 +21,12 @@ pub data Model { sheets: List<Sheet> = [], aliases: Map<Text, Text> = Map() }
 pub fn is_within(path: Str, folder: Str) -> Bool { "{path}/".starts_with("{folder}/") }
 
 // Whether no path can lead to what a store has at this one.
-pub fn is_unreachable(path: Str) -> Bool { path.contains("\\") or path.contains("\0") }
+pub fn is_unreachable(path: Str) -> Bool {
+  path.contains("\\") or path.contains("\0") or path.split('/').any(name => {
+    (letter, rest) = name.cut(':')
+    rest is not none and letter.size == 1 and "abcdefghijklmnopqrstuvwxyz".contains(letter.lower_ascii())
+  })
+}
 
 pub fn Model.points(self) -> List<Text> { @sheets.map(sheet => sheet.at) + @aliases.keys() }
 

@@ -8,7 +8,7 @@ import ./world { World }
 // With so few names, mounts, aliases and items keep colliding. One is a prefix of the other.
 const names: List<Text> = ["a", "ab"]
 const store_names: List<Text> = ["x", "y", "z"]
-const unreachable_names: List<Text> = ["a\\b", "a\0"]
+const unreachable_names: List<Text> = ["a\\b", "a\0", "C:", "a:b"]
 
 pub fn paths_to_depth(depth: Int) -> List<Text> {
   var paths: List<Text> = [""]
