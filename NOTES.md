@@ -19,9 +19,12 @@ None.
 10. Editing in place a file that shows from a writable layer never makes a second copy of it.
 11. A write only goes to a lower writable layer if I ask for it to be in place.
 12. Removing a folder never deletes anything inside it, unless I ask for the whole tree.
+13. No inner path has a name that Windows would take as a drive.
 
 ## Other rules
 - A leading slash is optional, and empty names and `.` are ignored. A backslash or a NUL is refused.
+  So is a name that begins with one ASCII letter and a colon, at any depth, even if a `..` follows, and
+  even in a saved list of markers. Other colons are legal, and a store's own name isn't a path.
 - A `..` that would step out of a mount, an alias or the top of the tree is refused, even if the path
   that it would reach is visible, as in `/mods/../saves/x`.
 - A mount point, a layer's root, a marker that's given to `mount` and both ends of an alias can't have

@@ -149,7 +149,10 @@ refuses the whole mount.
 ## What your stores have to do
 - `kind_of` has to report `:folder` for each folder that holds something, including the top, `""`.
   Some archives leave those out of their index. If it fails, the call fails in the same way.
-- Inner paths are relative to the store, as in `art/hero.png`, and never have a `..`.
+- Inner paths are relative to the store, as in `art/hero.png`, and never have a `..`, a backslash, a
+  NUL or a drive. That's a name that begins with one ASCII letter and a colon, such as `C:` or `d:x`.
+  On every system, a path with one is bad, and listings leave it out. Other colons are legal.
+- A system's other special names, such as `CON` or `save:1` on Windows, are for the store to refuse.
 - The table can't see symbolic links, so don't follow one at any name of a path, to read or to write.
   Even one that stays in its store can get past a marker or a layer's root. `io.Folder` follows none.
 - `entries_of` has to list all that a folder holds, or a removal will take it to be empty. Give a link,
@@ -176,7 +179,7 @@ Whatever your `kind_of` does, even if it reads a disk:
 - A `..` that steps out of a mount, an alias or the top is refused, including out of a mount that's
   reached through an alias. So a path that enters one ends inside it. `resolve`, `resolve_write`,
   `kind_at`, `list`, `hide`, `unhide`, `plan_remove` and `plan_rename` give a `PathError` for that, a
-  backslash or a NUL, and for nothing else.
+  backslash, a NUL or a drive, and for nothing else.
 - The deepest mount or alias on a path wins. An alias leads to its target followed by the rest of the
   path, and so on until no alias is left.
 - Following a path's aliases always ends, and never panics.
@@ -220,8 +223,8 @@ above each file.
   accepts each valid path is only tested.
 
 ## What's checked on every call
-- A name in a path is never empty, `.` or `..`, and has no slash, backslash or NUL. So an inner path
-  can't climb out of its layer's root.
+- A name in a path is never empty, `.` or `..`, has no slash, backslash or NUL, and isn't a drive. So
+  an inner path can't climb out of its layer's root.
 
 ## What's only tested
 Random tables are compared with a plain model, which shares no code with the package. That covers

@@ -9,13 +9,13 @@ PathError is Shown {
   fn text(self) -> Text {
     match self {
       :escapes(path) => "{path} has a .. that isn't allowed to step out of its folder"
-      :bad_name(path) => "{path} has a backslash or a NUL in it"
+      :bad_name(path) => "{path} has a backslash, a NUL or a drive in it"
     }
   }
 }
 
 // Some stores take a backslash as a separator, or stop reading at a NUL. Either could smuggle a
-// parent step past us, as in `..\secret`.
+// parent step past us, as in `..\secret`. On Windows, a drive such as "C:" leaves the store too.
 pub fn is_name(text: Str) -> Bool {
   // Every inner path is made of names, so none of them has a drive.
   claim if result { not is_drive(text) }
@@ -24,6 +24,7 @@ pub fn is_name(text: Str) -> Bool {
     and text != "."
     and text != ".."
     and text.bytes.all(byte => byte != '/' and byte != '\\' and byte != 0)
+    and not (text.get(1) == ':' and text[0].is_letter())
 }
 
 // Where the steps between a path's slashes lead from the top, if none is refused.

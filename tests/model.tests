@@ -24,7 +24,9 @@ pub fn is_within(path: Str, folder: Str) -> Bool { "{path}/".starts_with("{folde
 pub fn is_unreachable(path: Str) -> Bool {
   path.contains("\\") or path.contains("\0") or path.split('/').any(name => {
     (letter, rest) = name.cut(':')
-    rest is not none and letter.size == 1 and "abcdefghijklmnopqrstuvwxyz".contains(letter.lower_ascii())
+    rest is not none
+      and letter.size == 1
+      and "abcdefghijklmnopqrstuvwxyz".contains(letter.lower_ascii())
   })
 }
 
