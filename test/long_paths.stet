@@ -2,12 +2,8 @@
 // not with its square. Each job here takes under a second, and would otherwise go far past its
 // limits.
 
-import overlay {
-  Entry, Kind, LayerId, Location, PathError, PlanError, Table, TableError, WriteError,
-}
-import tasks
-
-const limits = tasks.Limits { cpu: :total(10s), memory: 512 << 20 }
+import overlay { Entry, Kind, LayerId, Location, PlanError, Table }
+import ./limits { passes }
 
 fn long_path() -> Text { "/a".repeat(100_000) }
 
@@ -18,19 +14,6 @@ fn kind_of(_store: Str, path: Str) -> Kind? {
     "readme.txt" => :file
     else => none
   }
-}
-
-fn passes(
-  title: Str,
-  job: concurrent fn() -> Bool fails PathError | PlanError | TableError | WriteError,
-) -> Bool {
-  is_right = tasks.isolated(limits: limits, job) catch tasks.StopReport(report) {
-    Console.print("{title}: {report}")
-    return false
-  }
-
-  if not is_right { Console.print("{title}: wrong answer") }
-  is_right
 }
 
 fn read_beside_long_marker() -> Bool {

@@ -1,0 +1,69 @@
+// A sandbox's guest can pass a path with any number of parent steps, so none of them may cost as
+// much as the path before it. Each job here takes under a second, and would otherwise take minutes.
+
+import overlay { Entry, Kind, Location, Table }
+import ./limits { passes }
+
+fn long_name() -> Text { "n".repeat(2_000_000) }
+
+fn kind_of(store: Str, path: Str) -> Kind? {
+  if path == "" { return :folder }
+  if store != "base" { return none }
+  match path {
+    "art" => :folder
+    "art/hero.png" => :file
+    else => none
+  }
+}
+
+fn entries_of(_store: Str, _path: Str) -> List<Entry> { [Entry { name: "hero.png", kind: :file }] }
+
+type Call = read | kind | write | write_in_place | list | reverse | hide | remove | rename
+
+// Whether a call gives the right answer for the base's art, by way of a detour that ends in /game.
+fn answers(detour: Str, call: Call) -> Bool {
+  var table = Table()
+  table.mount("/game", "base")
+  player = table.mount("/game", "player", :writable)
+  table.alias("/skin", "/game/art")
+
+  // A small map is searched without hashing, which would hide some of the cost.
+  for n in 0..20 { table.mount("/game/dlc{n}", "dlc {n}") }
+
+  path = "{detour}/art/hero.png"
+  match call {
+    :read => {
+      table.resolve(path, kind_of) is some(item)
+        and (item.store, item.path) == ("base", "art/hero.png")
+    }
+    :kind => table.kind_at(path, kind_of) == :file
+    :write | :write_in_place => {
+      target = table.resolve_write(path, kind_of, in_place: call == :write_in_place)
+      (target.store, target.path) == ("player", "art/hero.png")
+    }
+    :list => table.list("{detour}/art", kind_of, entries_of) == entries_of("base", "art")
+    :reverse => table.names_of("base", "{detour}/../art/hero.png", kind_of).size == 2
+    :hide => {
+      table.hide(player, path)
+      was_hidden = table.markers(player) == ["art/hero.png"]
+      table.unhide(player, path)
+      was_hidden and table.markers(player) == []
+    }
+    :remove => {
+      plan = table.plan_remove(path, kind_of, entries_of)
+      plan.step_count() == 0 and plan.marker?.path == "/game/art/hero.png"
+    }
+    :rename => {
+      plan = table.plan_rename(path, "{detour}/h.png", kind_of, entries_of)
+      source = Location { store: "base", path: "art/hero.png" }
+      plan.steps().list() == [:copy_file(source, Location { store: "player", path: "h.png" })]
+        and plan.marker?.path == "/game/art/hero.png"
+    }
+  }
+}
+
+fn main() -> u8 {
+  detour = "/game/{long_name()}{"/x/..".repeat(400_000)}/.."
+  results = Call.all.map(call => passes("{call}", () => answers(detour, call)))
+  if results.has(false) { 1 } else { 0 }
+}
