@@ -62,8 +62,67 @@ fn answers(detour: Str, call: Call) -> Bool {
   }
 }
 
+// Where the long name is, on the way to the folder that the parent steps come back to.
+type Start = top | in_mount | deeper | in_alias | alias_target
+
+// What the table has at or near that folder.
+type Shape = plain | mount_there | mount_under | alias_under | similar_mount | removed_mount
+
+type Steps = same_name | two_names | new_names
+
+fn folder_of(start: Start) -> Text {
+  match start {
+    :top => "/{long_name()}"
+    :in_mount => "/game/{long_name()}"
+    :deeper => "/game/a/{long_name()}/b"
+    :in_alias => "/skin/{long_name()}"
+    :alias_target => "/link/a"
+  }
+}
+
+fn table_of(shape: Shape, folder: Str) -> Table {
+  var table = Table()
+  table.mount("/", "disk", :writable)
+  table.mount("/game", "player", :writable)
+  table.alias("/skin", "/game/art")
+  table.alias("/link", "/game/linked/{long_name()}")
+  for n in 0..20 { table.mount("/game/dlc{n}", "dlc {n}") }
+
+  match shape {
+    :plain => {}
+    :mount_there => _ = table.mount(folder, "other", :writable)
+    :mount_under => _ = table.mount("{folder}/x/y/z", "other")
+    :alias_under => table.alias("{folder}/x/y/z", "/elsewhere")
+    :similar_mount => _ = table.mount("{folder[..folder.size - 1]}m/x", "other")
+    :removed_mount => _ = table.unmount(table.mount("{folder}/x", "other"))
+  }
+
+  table
+}
+
+// Whether steps that come back to a folder leave a write there as it was.
+fn comes_back(start: Start, shape: Shape, steps: Steps) -> Bool {
+  folder = folder_of(start)
+  table = table_of(shape, folder)
+  detour = match steps {
+    :same_name => "/x/..".repeat(400_000)
+    :two_names => "/x/y/../..".repeat(200_000)
+    :new_names => List.filled_by(200_000, n => "/{n}/x/../..").join("")
+  }
+
+  table.resolve_write("{folder}{detour}/a", kind_of) == table.resolve_write("{folder}/a", kind_of)
+}
+
 fn main() -> u8 {
   detour = "/game/{long_name()}{"/x/..".repeat(400_000)}/.."
-  results = Call.all.map(call => passes("{call}", () => answers(detour, call)))
+  var results = Call.all.map(call => passes("{call}", () => answers(detour, call)))
+  for start in Start.all {
+    for shape in Shape.all {
+      for steps in Steps.all {
+        results.push(passes("{start}, {shape}, {steps}", () => comes_back(start, shape, steps)))
+      }
+    }
+  }
+
   if results.has(false) { 1 } else { 0 }
 }
