@@ -241,15 +241,16 @@ the rules above, with `..` anywhere in a path, and also these:
   old one did. Unless layers share a store, nothing else in the mount changes but new parent folders.
 
 Other tests make each question to a store fail in turn, count those questions, and try paths of
-100,000 names under limits on time and memory.
+100,000 names, or of 400,000 parent steps after a name of 2 MB, under limits on time and memory.
 
 ## What it costs
 A lookup takes about a microsecond with 10,000 mounts and as many aliases, apart from your `kind_of`.
 - A long path costs time in proportion to its length, for each layer and alias that it meets and each
-  stored folder that's asked about on its way. Each `..` follows those aliases again.
+  stored folder that's asked about on its way. That holds however many `..` it has, after any names.
 - A write in place also asks each writable layer about the parent folder, until one can take it.
   With 1,000 layers, it takes under a millisecond.
-- A mount's or an alias's own path takes memory in proportion to the square of its depth.
+- A mount's or an alias's own path takes memory in proportion to the square of its depth. A path
+  that goes that way and has a `..` takes time in that proportion, once: 0.3 s for 4,000 names.
 - `unmount`, `markers`, `beneath` and `names_of` look through the whole table, the last once for each
   name it finds. `alias` looks through all the mounts and aliases that its target may lead to.
 - Planning to rename 100,000 files takes about a second or less, and lists each layer's copy of a

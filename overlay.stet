@@ -531,7 +531,8 @@ pub fn Table.names_of<E>(
     }
   }
 
-  inner = paths.parse(path, _ => false)
+  // A store has no mounts or aliases, so a parent step only has to stay under its top.
+  inner = Tree.new().parse(path)
   names = @tree.names_of(store, inner, kind_of)
   texts = names.map(name => virtual_text(name)).sorted()
   prove every text in texts {

@@ -53,7 +53,7 @@ pub spec fn steps_out_of(steps: [[u8]], folder: [[u8]]) -> Bool {
   (step == ".." and walked(before) == folder) or steps_out_of(before, folder)
 }
 
-proof fn step_out_counts(steps: [[u8]], at: Int) {
+pub proof fn step_out_counts(steps: [[u8]], at: Int) {
   require 0 <= at < steps.size, steps[at] == ".."
   claim steps_out_of(steps, walked(steps[..at]))
 
@@ -68,53 +68,31 @@ pub proof fn stays_inside(steps: [[u8]], at: Int) {
   if at < steps.size { stays_inside(steps[..steps.size - 1], at) }
 }
 
-// Reads a path, ignoring empty names and ".". A ".." is refused at the top, and in any folder for
-// which is_boundary returns true.
-pub fn parse(path: Str, is_boundary: fn([Name]) -> Bool) -> List<Name> fails PathError {
+// Reads a path that may not have any "..", ignoring empty names and ".".
+pub fn parse_downward(path: Str) -> List<Name> fails PathError {
   spec steps = path.parts('/')
 
-  claim if succeeds { result == walked(steps) and not has_bad_step(steps) }
-  claim if succeeds {
-    every folder: List<Name> {
-      if steps_out_of(steps, folder) { not folder.is_empty() and not is_boundary(folder) }
-    }
-  }
-
-  claim if fails :escapes(_) {
-    any folder: List<Name> {
-      steps_out_of(steps, folder) and (folder.is_empty() or is_boundary(folder))
-    }
-  }
-
+  claim fails == (steps.has("..") or has_bad_step(steps))
+  claim if fails :escapes(_) { steps.has("..") }
   claim if fails :bad_name(_) { has_bad_step(steps) }
+  claim if succeeds { result == walked(steps) }
 
   var names = List<Name>()
   spec var done = 0
   for part in path.split('/') {
     invariant 0 <= done <= steps.size and _rest.remaining() == steps[done..]
     invariant names == walked(steps[..done])
-    invariant not has_bad_step(steps[..done])
-    invariant every folder: List<Name> {
-      if steps_out_of(steps[..done], folder) { not folder.is_empty() and not is_boundary(folder) }
-    }
+    invariant not has_bad_step(steps[..done]) and not steps[..done].has("..")
 
     prove part == steps[done]
-    proof if part == ".." { step_out_counts(steps, done) }
     prove steps[..done + 1][..done] == steps[..done]
     spec done += 1
-    if part == ".." {
-      if names.is_empty() or is_boundary(names) { fail :escapes(path) }
-      _ = names.pop()
-    } else if part != "" and part != "." {
-      names.push(Name.of(part) else fail :bad_name(path))
-    }
+    if part == ".." { fail :escapes(path) }
+    if part != "" and part != "." { names.push(Name.of(part) else fail :bad_name(path)) }
   }
 
   names
 }
-
-// Reads a path that may not have any "..".
-pub fn parse_downward(path: Str) -> List<Name> fails PathError { parse(path, _ => true) }
 
 // Writes a path inside a store, such as "a/b". The top of the store is "".
 pub fn inner_text(names: [Name]) -> Text { names.join("/") }

@@ -1,4 +1,6 @@
-fn tidied(path: Str) -> Text { virtual_text(parse(path, _ => false)) }
+import ./tree { Tree }
+
+fn tidied(path: Str) -> Text { virtual_text(Tree.new().parse(path)) }
 
 test "every spelling of a path gives the same names" {
   expect tidied(each("/a/b", "a/b", "//a/./b/", "/a/c/../b", "c/d/../../a/b")) == "/a/b"
@@ -11,8 +13,10 @@ test "a name may have dots, spaces and any script" {
 
 test "a parent step can't leave the top or a boundary" {
   expect tidied(each("..", "/../a", "a/../../a")) fails :escapes(_)
-  expect parse("a/b/../c", names => names == ["a"]) == ["a", "c"]
-  expect parse("a/b/../../a", names => names == ["a"]) fails :escapes("a/b/../../a")
+  var tree = Tree.new()
+  expect tree.add_alias(["a"], ["z"])
+  expect tree.parse("a/b/../c") == ["a", "c"]
+  expect tree.parse("a/b/../../a") fails :escapes("a/b/../../a")
   expect parse_downward("a/b/..") fails :escapes(_)
 }
 

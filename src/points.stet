@@ -70,6 +70,17 @@ pub spec fn is_busy(points: Points, path: [Name]) -> Bool {
   is_point(points, path) or leads_to_point(points, path)
 }
 
+pub spec fn is_on_way(points: Points, folder: [Name], name: Name) -> Bool {
+  any at, _ in points {
+    folder.size < at.size and at[..folder.size] == folder and at[folder.size] == name
+  }
+}
+
+// Whether a name in a folder is on the way to a point, as it's written or after some aliases.
+pub spec fn leads_on(points: Points, folder: [Name], name: Name) -> Bool {
+  any hops in 0..=points.size { is_on_way(points, form_after(points, folder, hops), name) }
+}
+
 // Whether a path has a ".." that steps out of a mount, an alias or the top.
 pub spec fn escapes(points: Points, path: Str) -> Bool {
   any folder: List<Name> {
@@ -89,4 +100,27 @@ pub proof fn last_form_stays(points: Points, path: [Name], hops: Int, limit: Int
   }
 
   if limit > hops { last_form_stays(points, path, hops, limit - 1) }
+}
+
+// A path that has left the way to every point never meets one.
+pub proof fn off_the_way(points: Points, folder: [Name], name: Name) {
+  claim if leads_on(points, folder, name) { is_busy(points, folder) }
+  claim if is_busy(points, folder + [name]) { leads_on(points, folder, name) }
+
+  if not leads_on(points, folder, name) { name_is_carried(points, folder, name, points.size) }
+}
+
+// Aliases treat such a path as they do its folder.
+proof fn name_is_carried(points: Points, folder: [Name], name: Name, limit: Int) {
+  require not leads_on(points, folder, name), limit <= points.size
+  claim every hops in 0..=limit {
+    form_after(points, folder + [name], hops) == form_after(points, folder, hops) + [name]
+  }
+
+  if limit <= 0 { return }
+  name_is_carried(points, folder, name, limit - 1)
+  form = form_after(points, folder, limit - 1)
+  prove not is_on_way(points, form, name)
+  prove not points.has(form + [name])
+  prove deepest_point(points, form + [name]) == deepest_point(points, form)
 }

@@ -3,10 +3,13 @@
 
 import ./changes { differ_only_at, has_extra, layers_at, sets_marker }
 import ./path_map { PathMap }
-import ./paths { Name, PathError, has_bad_step, inner_text, parse, stays_inside, walked }
+import ./paths {
+  Name, PathError, has_bad_step, inner_text, stays_inside, step_out_counts, steps_out_of, walked,
+}
 import ./points {
   Point, Points, deepest_point, escapes, form_after, has_point_under, inside_mount, is_busy,
-  is_point, is_refused, last_form_stays, leads_to_point, next_form, real_path, serving_stack,
+  is_on_way, is_point, is_refused, last_form_stays, leads_to_point, next_form, real_path,
+  serving_stack,
 }
 import ./reverse { covers_aliases, covers_mounts, is_thorough, no_name_is_missed, reads }
 import ./rings {
@@ -14,6 +17,7 @@ import ./rings {
   overlaps, target_of,
 }
 import ./stack { Entry, Item, Kind, Layer, LayerId, Marker, find, merge }
+import ./trail { Junction, Trail }
 
 pub type Tree {
   pub readonly points: PathMap<Point> = PathMap.new(),
@@ -32,12 +36,6 @@ pub type Tree {
 
 spec fn has_step(branches: Map<List<Name>, Set<Name>>, folder: [Name], name: Name) -> Bool {
   branches.get(folder) is some(names) and names.has(name)
-}
-
-spec fn is_on_way(points: Points, folder: [Name], name: Name) -> Bool {
-  any at, _ in points {
-    folder.size < at.size and at[..folder.size] == folder and at[folder.size] == name
-  }
 }
 
 proof fn branch_has_point_under(tree: Tree, folder: [Name]) {
@@ -81,55 +79,70 @@ pub fn Tree.parse(self, path: Str) -> List<Name> fails PathError {
   }
 
   prove every at in 0..=steps.size {
-    paths.steps_out_of(steps, walked(steps[..at]))
-      or walked(steps[..at]).is_prefix_of(walked(steps))
+    steps_out_of(steps, walked(steps[..at])) or walked(steps[..at]).is_prefix_of(walked(steps))
   } by {
     stays_inside(steps, at)
   }
 
-  names = parse(path, folder => @reaches_point(folder))
+  var trail = Trail(self)
+  spec var done = 0
+  for part in path.split('/') {
+    invariant 0 <= done <= steps.size and _rest.remaining() == steps[done..]
+    invariant identical(trail.tree, self) and trail.names == walked(steps[..done])
+    invariant not has_bad_step(steps[..done])
+    invariant every folder: List<Name> {
+      if steps_out_of(steps[..done], folder) {
+        not folder.is_empty() and not is_point(@points.entries, folder)
+      }
+    }
 
-  // Without this step, the proof that nothing escapes needs a long search.
-  prove every folder: List<Name> {
-    if paths.steps_out_of(steps, folder) {
-      not @reaches_point(folder) and not is_point(@points.entries, folder)
+    prove part == steps[done]
+    proof if part == ".." { step_out_counts(steps, done) }
+    prove steps[..done + 1][..done] == steps[..done]
+    spec done += 1
+    if part == ".." {
+      if not trail.leave() { fail :escapes(path) }
+    } else if part != "" and part != "." {
+      trail.enter(Name.of(part) else fail :bad_name(path))
     }
   }
 
-  names
+  trail.into_names()
 }
 
-// Whether a path is itself a point, either as it's written or after following some aliases.
-fn Tree.reaches_point(self, path: [Name]) -> Bool {
+pub fn Tree.junction_at(self, folder: [Name]) -> Junction {
+  from self
   claim never panics
   claim terminates
-  claim result == is_point(@points.entries, path)
+  claim result.folder == folder and result.is_right(@points.entries)
 
-  // This runs for each parent step, so copying the whole path would make a long one take quadratic
-  // time. The head is just kept longer than any point.
-  var head = List<Name>(), tail = path
+  var form = copy folder
+  var junction = Junction { is_point: false, ways: [], folder: proof_only(folder) }
   for hop in 0..=@points.entries.size {
-    invariant head + tail == form_after(@points.entries, path, hop)
+    invariant form == form_after(@points.entries, folder, hop) and junction.folder == folder
+    invariant junction.is_point == any earlier in 0..hop {
+      @points.entries.has(form_after(@points.entries, folder, earlier))
+    }
+
     invariant every earlier in 0..hop {
-      not @points.entries.has(form_after(@points.entries, path, earlier))
+      every name: Name {
+        if is_on_way(@points.entries, form_after(@points.entries, folder, earlier), name) {
+          any way in junction.ways { way.has(name) }
+        }
+      }
     }
 
-    spec form = form_after(@points.entries, path, hop)
+    prove @points.deepest(form) == deepest_point(@points.entries, form)
     proof if next_form(@points.entries, form) is none {
-      last_form_stays(@points.entries, path, hop, @points.entries.size)
+      last_form_stays(@points.entries, folder, hop, @points.entries.size)
     }
 
-    more = tail.first_items(max(@points.depth + 1 - head.size, 0))
-    head.extend(more)
-    tail = tail[more.size..]
-    prove head + tail == form
-    prove every size in 0..=head.size { head[..size] == form[..size] }
-    prove @points.deepest(head) == deepest_point(@points.entries, form)
-    size = @points.deepest(head) else return false
-    if size == head.size { return true }
-    :alias(target) = @points.entries[head[..size]] else return false
-    head = target + head[size..]
-    prove hop < @points.entries.size by { aliases_run_out(@points.entries, path) }
+    if @branches.get(form) is some(names) { junction.ways.push(names) }
+    size = @points.deepest(form) else return junction
+    if size == form.size { junction.is_point = true }
+    :alias(target) = @points.entries[form[..size]] else return junction
+    form = target + form[size..]
+    prove hop < @points.entries.size by { aliases_run_out(@points.entries, folder) }
   }
 
   aliases_loop()
@@ -139,7 +152,7 @@ fn Tree.reaches_point(self, path: [Name]) -> Bool {
 pub fn Tree.is_busy(self, path: [Name]) -> Bool {
   claim result == is_busy(@points.entries, path)
 
-  @reaches_point(path) or not @locate(path).branches.is_empty()
+  @junction_at(path).is_point or not @locate(path).branches.is_empty()
 }
 
 // Whether the text of a path leads to a place, once its "." and ".." and its aliases are followed.
