@@ -107,3 +107,25 @@ test "a link or a pipe stops its folder's removal, and the names beside it are l
   remove(edit table, folders, "/game/saves", whole_tree: true)
   expect not io.exists("stores/player/saves")
 }
+
+fn write(table: Table, folders: Folders, path: Str, text: Str) {
+  target = table.resolve_write(path, (store, inner) => folders.kind_of(store, inner))
+  folders.save(target.store, target.path, text)
+}
+
+test "a name with U+FFFD can't be read or written by its escapes, whether or not it's hidden" {
+  folders = empty_folders()
+  var table = new_game(folders)
+  folders.save("base", "s\u{FFFD}.txt", "secret")
+  expect read(table, folders, "/game/s\u{FFFD}.txt") == "secret"
+  if each(false, true) {
+    remove(edit table, folders, "/game/s\u{FFFD}.txt")
+    expect read(table, folders, "/game/s\u{FFFD}.txt") is none
+  }
+
+  before = copy Fs.files
+  path = "/game/s\u{10FEEF}\u{10FEBF}\u{10FEBD}.txt"
+  expect read(table, folders, path) fails io.Error { reason: :invalid, .. }
+  expect write(table, folders, path, "mine") fails io.Error { reason: :invalid, .. }
+  expect Fs.files == before
+}
