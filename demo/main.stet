@@ -2,7 +2,7 @@
 // Each store is a folder inside a temporary one.
 
 import io
-import overlay { Entry, Kind, Location, Plan, Table }
+import overlay { Entry, Kind, Location, Plan, Step, Table }
 
 // An io.Folder never follows a symbolic link. One could lead past a marker, out of a layer's root
 // or into a read-only store.
@@ -34,6 +34,8 @@ fn Folders.entries_of(self, store: Str, inner: Str) -> List<Entry> {
   })
 }
 
+fn Folders.read(self, store: Str, inner: Str) -> Text { @top.read_text(path_in(store, inner)) }
+
 fn Folders.save(self, store: Str, inner: Str, text: Str) {
   path = path_in(store, inner)
   @top.make_folders(path.cut_last('/').0)
@@ -42,16 +44,17 @@ fn Folders.save(self, store: Str, inner: Str, text: Str) {
 
 fn path_of(at: Location) -> Text { path_in(at.store, at.path) }
 
-fn carry_out(edit table: Table, folders: Folders, plan: Plan) {
-  for step in plan.steps() {
-    match step {
-      :make_folder(at) => folders.top.make_folders(path_of(at))
-      :copy_file(source, target) => folders.top.copy_file(path_of(source), path_of(target))
-      :move(source, target) => folders.top.rename(path_of(source), path_of(target))
-      :remove(at) => folders.top.remove_tree(path_of(at))
-    }
+fn Folders.take_step(self, step: Step) {
+  match step {
+    :make_folder(at) => @top.make_folders(path_of(at))
+    :copy_file(source, target) => @top.copy_file(path_of(source), path_of(target))
+    :move(source, target) => @top.rename(path_of(source), path_of(target))
+    :remove(at) => @top.remove_tree(path_of(at))
   }
+}
 
+fn carry_out(edit table: Table, folders: Folders, plan: Plan) {
+  for step in plan.steps() { folders.take_step(step) }
   if plan.marker is some(marker) { table.hide(marker.layer, marker.path) }
 }
 
@@ -65,7 +68,7 @@ fn show(table: Table, folders: Folders, path: Str) {
   }
 
   item = found else return Console.print("{path} isn't there")
-  text = folders.top.read_text(path_in(item.store, item.path))
+  text = folders.read(item.store, item.path)
   Console.print("{path} is {item.store}:{item.path}, {text}")
 }
 
