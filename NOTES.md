@@ -69,6 +69,8 @@ None.
 - A write with several faults is refused for the first of these: it's a file on the way to a mount or
   an alias; nothing is mounted; no layer is writable; the mount shows the other kind there; a file is
   on the way; a higher layer would conceal it.
+- The demo's stores fail as `invalid` for any spelling of a stored name but the exact one. They also
+  refuse a new name that spells a character by the escapes for its bytes.
 - A merged folder resolves to its highest copy, so its lower copies have no names.
 - A plan is store steps in order, and then at most one marker. Asking for one changes nothing. Each
   step's parent exists by then, and only a file is ever replaced, by a file. If the writable layer's

@@ -162,7 +162,7 @@ refuses the whole mount.
   `kind_of` fail for all but the exact one, or another spelling will get past a marker or a deeper
   mount. Returning none isn't enough, since a write then takes the name to be free. A rename doesn't
   ask about each name that it copies, so have a step fail too if it meets another spelling. The demo
-  doesn't check spellings.
+  does both. It looks for each name of a path in its folder's listing, which is slow in a large folder.
 
 ## What's proved
 These are proved of the calls that you make, for any table and any text of a path.

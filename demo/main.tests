@@ -146,17 +146,19 @@ type Use =
 fn make_use(folders: Folders, use: Use, file: Location) {
   folder = Location { ..file, path: file.path.cut_last('/').0 }
   other = Location { store: "player", path: "other" }
+  var exact = Set<Text>()
   match use {
     :kind => _ = folders.kind_of(file.store, file.path)
     :list => _ = folders.entries_of(folder.store, folder.path)
     :read => _ = folders.read(file.store, file.path)
     :save => folders.save(file.store, file.path, "new")
-    :make_folder => folders.take_step(:make_folder(Location { ..file, path: "{folder.path}/new" }))
-    :copy_from => folders.take_step(:copy_file(file, other))
-    :copy_to => folders.take_step(:copy_file(other, file))
-    :move_from => folders.take_step(:move(file, other))
-    :move_to => folders.take_step(:move(other, file))
-    :remove => folders.take_step(:remove(file))
+    :make_folder =>
+      folders.take_step(:make_folder(Location { ..file, path: "{folder.path}/new" }), edit exact)
+    :copy_from => folders.take_step(:copy_file(file, other), edit exact)
+    :copy_to => folders.take_step(:copy_file(other, file), edit exact)
+    :move_from => folders.take_step(:move(file, other), edit exact)
+    :move_to => folders.take_step(:move(other, file), edit exact)
+    :remove => folders.take_step(:remove(file), edit exact)
   }
 }
 
@@ -199,4 +201,23 @@ test "a new name can't be written in a spelling that the disk would list as anot
   path = "/game/{each("", "new/")}\u{10FEEF}\u{10FEBF}\u{10FEBD}"
   expect write(table, folders, path, "mine") fails io.Error { reason: :invalid, .. }
   expect folders.top.list_names("player") == []
+}
+
+test "a rename stops where it would copy one spelling onto another" {
+  Fs.ignores_case = true
+  folders = empty_folders()
+  var table = new_game(folders)
+
+  // The other spelling gets there first, by a move or by a copy.
+  folders.save(each("user", "mod"), "art/Hero.png", "a wizard")
+  table.mount("/game", "mod")
+  table.mount("/game", "user", :writable)
+  plan = table.plan_rename(
+    "/game/art",
+    "/game/old",
+    (store, inner) => folders.kind_of(store, inner),
+    (store, inner) => folders.entries_of(store, inner),
+  )
+  expect carry_out(edit table, folders, plan) fails io.Error { reason: :invalid, .. }
+  expect folders.read("user", "old/Hero.png") == "a wizard"
 }
