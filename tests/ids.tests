@@ -2,6 +2,7 @@
 
 import overlay { LayerId, Table }
 import ./game { new_game }
+import ./random_tables { Trial }
 import ./world { World }
 
 // Tries each call that takes an id, where the mount at a path could have that layer.
@@ -26,4 +27,33 @@ test "a rebuilt table doesn't take the old one's id for another layer, but a cop
 
   var copied = copy first.table
   expect copied.unmount(player)
+}
+
+test "no id acts on a layer with another mount path, store or root" (seed: u64, other_seed: u64) {
+  given = Trial(seed).model.sheets
+  Trial { world, model, .. } = Trial(other_seed)
+  for sheet in given {
+    is_alike = model.sheets.any(other => {
+      (other.at, other.store, other.root) == (sheet.at, sheet.store, sheet.root)
+    })
+
+    if is_alike { continue }
+    for other in model.sheets { expect_gone(world.table, sheet.id, other.at) }
+  }
+}
+
+test "copies of a table keep their new ids apart, if just one of those three differs" {
+  (world, _) = new_game([])
+  var left = copy world.table, right = copy world.table
+  (at, store, root) =
+    each(("/a", "x", "b/c"), ("/a/b", "y", "c"), ("/a/b", "x", "d"), ("/a/d", "x", "c"))
+  right.mount(at, store, root: root)
+  expect_gone(right, left.mount("/a/b", "x", root: "c"), at)
+}
+
+test "ids can be keys, and are sorted and shown in the order that they were given" {
+  var table = Table()
+  ids = List.filled_by(3, n => table.mount("/", "{9 - n}"))
+  expect Set.of(ids + ids).size == 3 and ids.reversed().sorted() == ids
+  expect ids.map(id => "{id}") == ["0", "1", "2"]
 }
