@@ -20,6 +20,7 @@ None.
 11. A write only goes to a lower writable layer if I ask for it to be in place.
 12. Removing a folder never deletes anything inside it, unless I ask for the whole tree.
 13. No inner path has a name that Windows would take as a drive.
+14. A layer's id never acts on a layer with another mount path, store or root.
 
 ## Other rules
 - A leading slash is optional, and empty names and `.` are ignored. A backslash or a NUL is refused.
@@ -44,7 +45,8 @@ None.
   but one bad path refuses the whole mount.
 - A layer's markers are listed once each, sorted by bytes, as paths from its mount point. A layer
   that's gone has no list.
-- A layer's id only means something to the table that gave it. Another takes it for one of its own.
+- Every call takes an id that was given for another mount path, store or root as that of a layer that's
+  gone. A copy of a table takes the original's ids, and two that were built alike may take each other's.
 - Read-only is a layer's setting, and not a store's. A writable layer over the same part of a store
   can still change what a read-only one shows.
 - A file conceals a lower layer's folder of the same name, with all that's in it.

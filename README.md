@@ -60,6 +60,11 @@ carries out plans.
 | `plan_remove(path, kind_of, entries_of, whole_tree)` | Returns how to remove a path. A folder that isn't empty needs `whole_tree: true`. |
 | `plan_rename(old_path, new_path, kind_of, entries_of)` | Returns how to rename a file or a whole tree within its mount. |
 
+An id never acts on a layer whose mount path, store or root differs from those that it was given for.
+Every call treats such an id as that of a layer that's gone, so use the new ids once you've rebuilt a
+table. A copy of a table takes the original's ids. Two tables that were built alike may take each
+other's ids too.
+
 ## Writing in place
 An ordinary write goes to the highest writable layer. To work on a lower one, such as a mod beneath
 the player's layer, pass `in_place: true` with a write of a file or a folder. Here the mod has
@@ -174,6 +179,8 @@ Changing the table:
   `mount` refuses an alias's own path, and doesn't replace the alias.
 - `markers` gives just the markers that a layer holds, each once and in order, and gives none only
   for a layer that's gone.
+- An id never unmounts, marks, lists or mounts beneath a layer whose mount path, store or root differs
+  from those that it was given for, whichever table gave it.
 
 Whatever your `kind_of` does, even if it reads a disk:
 - A `..` that steps out of a mount, an alias or the top is refused, including out of a mount that's

@@ -8,7 +8,10 @@
 
 pub module
 
-import ./src/changes { differ_only_at, has_extra, has_just_markers, layers_at, sets_marker }
+import ./src/changes {
+  differ_only_at, has_extra, has_just_markers, ids_fit, layers_at, sets_marker,
+}
+import ./src/layer_id { make_id }
 import ./src/path_map { PathMap }
 import ./src/paths { Name, inner_text, parse_downward, virtual_text, walked }
 import ./src/plan { keeps_to_write_layer }
@@ -27,7 +30,7 @@ pub type Destination = stack.Destination
 pub type Entry = stack.Entry
 pub type Item = stack.Item
 pub type Kind = stack.Kind
-pub type LayerId = stack.LayerId
+pub type LayerId = layer_id.LayerId
 pub type Location = plan.Location
 pub type NewMarker = plan.NewMarker
 pub type PathError = paths.PathError
@@ -51,6 +54,8 @@ TableError is Shown {
 }
 
 pub type Table { tree: Tree, layers_made: Int }
+  // An id never names a layer with another mount path, store or root than it was given for.
+  claim ids_fit(@tree.points.entries)
 
 pub fn Table.new() -> Table { Table { tree: Tree.new(), layers_made: 0 } }
 
@@ -103,8 +108,9 @@ pub fn Table.mount(
 
   point = parse_downward(at)
   if @tree.is_alias(point) { fail TableError.occupied(at) }
-  id = LayerId(@layers_made)
-  layer = Layer { id, store, root: parse_downward(root), access, markers: parse_markers(markers) }
+  inner = parse_downward(root)
+  id = make_id(@layers_made, point, store, inner)
+  layer = Layer { id, store, root: inner, access, markers: parse_markers(markers) }
   var level = 0
   if beneath is some(upper) {
     (upper_point, upper_level) = @tree.find_layer(upper) else fail TableError.layer_not_there(at)

@@ -1,7 +1,8 @@
 // What a caller has to do to carry out a removal or a rename.
 
+import ./layer_id { LayerId }
 import ./paths { Name, inner_text }
-import ./stack { Layer, LayerId }
+import ./stack { Layer }
 
 // A path inside a store.
 pub data Location { store: Text, path: Text }

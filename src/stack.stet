@@ -1,12 +1,12 @@
 // The layers of one mount, and the rules for which of them shows through. A stack is a list of
 // layers with the highest first, and its paths start at the mount point.
 
+import ./layer_id { LayerId }
 import ./path_map { PathMap }
 import ./paths { Name, inner_text }
 
 pub type Kind = file | folder
 pub type Access = read_only | writable
-pub type LayerId = distinct Int
 
 // A file or a folder in a store, and the layer that it's seen through.
 pub data Item { store: Text, path: Text, kind: Kind, layer: LayerId }

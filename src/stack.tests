@@ -1,3 +1,4 @@
+import ./layer_id { make_id }
 import ./paths { parse_downward }
 import ../tests/stores { Stores }
 
@@ -6,7 +7,7 @@ fn shown(items: [Str], markers: [Str], path: Str) -> Text? {
   stores = Stores(items)
   var stack = List<Layer>()
   for id, store in ["top", "middle", "bottom"] {
-    stack.push(Layer { id: LayerId(id), store, root: [], access: :read_only })
+    stack.push(Layer { id: make_id(id, [], store, []), store, root: [], access: :read_only })
   }
 
   for marker in markers { stack[1].markers.put(parse_downward(marker), Marker {}) }

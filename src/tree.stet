@@ -2,6 +2,7 @@
 // serves each path.
 
 import ./changes { differ_only_at, has_extra, layers_at, sets_marker }
+import ./layer_id { LayerId }
 import ./path_map { PathMap }
 import ./paths {
   Name, PathError, has_bad_step, inner_text, stays_inside, step_out_counts, steps_out_of, walked,
@@ -16,7 +17,7 @@ import ./rings {
   aliases_run_out, dead_end_makes_no_ring, has_no_ring, is_dead_end, keeps_away, no_alias_no_ring,
   overlaps, target_of,
 }
-import ./stack { Entry, Item, Kind, Layer, LayerId, Marker, find, merge }
+import ./stack { Entry, Item, Kind, Layer, Marker, find, merge }
 import ./trail { Junction, Trail }
 
 pub type Tree {
