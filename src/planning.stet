@@ -39,9 +39,7 @@ pub spec fn has_nothing_to_lose<E>(
   any level, layer in stack {
     layer.access == :writable
       and (every upper in stack[..level] { upper.access == :read_only })
-      and if layer.kind_at(path, kind_of) returns some(:folder) {
-        lists_only_dots(layer, path, entries_of)
-      }
+      and if layer.holds(path, :folder, kind_of) { lists_only_dots(layer, path, entries_of) }
   }
 }
 
@@ -110,7 +108,7 @@ fn contents_of<E>(
   kind_of: fn(Str, Str) -> Kind? fails E,
   entries_of: fn(Str, Str) -> List<Entry> fails E,
 ) -> List<Entry> fails E {
-  claim if succeeds and result.is_empty() and layer.kind_at(folder, kind_of) returns some(:folder) {
+  claim if succeeds and result.is_empty() and layer.holds(folder, :folder, kind_of) {
     lists_only_dots(layer, folder, entries_of)
   }
 

@@ -380,7 +380,7 @@ fn any_file_on_way<E>(layers: [Layer], path: [Name], kind_of: fn(Str, Str) -> Ki
 // One layer's copy of a path.
 pub data Version { level: Size, kind: Kind }
 
-// Whether a version is a copy of a path, and no layer above it has one.
+// Whether a version is a copy of a path, and no layer above it has a copy or a marker.
 spec fn is_highest<E>(
   stack: [Layer],
   path: [Name],
@@ -388,9 +388,10 @@ spec fn is_highest<E>(
   kind_of: fn(Str, Str) -> Kind? fails E,
 ) -> Bool {
   version.level < stack.size
-    and stack[version.level].kind_at(path, kind_of) returns some(kind)
-    and kind == version.kind
-    and every upper in stack[..version.level] { upper.kind_at(path, kind_of) returns none }
+    and (every kind: Kind {
+      stack[version.level].holds(path, kind, kind_of) == (kind == version.kind)
+    })
+    and every upper in stack[..version.level] { upper.lacks(path, kind_of) }
 }
 
 // Returns a path's copies from the highest down, as far as a marker or a file that conceals the
@@ -407,7 +408,7 @@ pub fn versions_of<E>(
     invariant if versions.first() is some(shown) {
       is_highest(stack, path, shown, kind_of)
     } else {
-      every upper in stack[..level] { upper.kind_at(path, kind_of) returns none }
+      every upper in stack[..level] { upper.lacks(path, kind_of) }
     }
 
     if layer.kind_at(path, kind_of) is some(kind) {
