@@ -1,7 +1,9 @@
 # Notes
 
 ## Open questions about the spec
-None.
+- Should `1:x` be a bad name too? Some of Windows' path rules take any one character and a colon as a
+  drive. Only an ASCII letter counts here, since other colons are to stay legal, so the rest are for
+  a store to refuse.
 
 ## Rules that must always hold
 1. The deepest mount wins: a path is never served by a mount that has a deeper one on the way.

@@ -243,12 +243,15 @@ the rules above, with `..` anywhere in a path, and also these:
 - A valid write is accepted, in place or not, and any other is refused for exactly the model's
   reason. That's also tried on small stacks whose layers overlap in one store.
 - A plan is refused for exactly the model's reason, or else each of its steps works on stores that are
-  as strict as a disk, and it has a marker just if one is needed.
+  as strict as a disk, and it has a marker just if one is needed. That's also tried where stores have
+  names that no path can reach.
 - Once a plan is carried out, the old path is gone, and a rename's new path shows exactly what the
   old one did. Unless layers share a store, nothing else in the mount changes but new parent folders.
 
 Other tests make each question to a store fail in turn, count those questions, and try paths of
 100,000 names, or of 400,000 parent steps after a name of 2 MB, under limits on time and memory.
+The demo's stores are tested with links, pipes and a simulated disk that ignores case and accents'
+encodings.
 
 ## What it costs
 A lookup takes about a microsecond with 10,000 mounts and as many aliases, apart from your `kind_of`.
