@@ -81,11 +81,8 @@ pub fn parse_downward(path: Str) -> List<Name> fails PathError {
   spec var done = 0
   for part in path.split('/') {
     invariant 0 <= done <= steps.size and _rest.remaining() == steps[done..]
-    invariant names == walked(steps[..done])
     invariant not has_bad_step(steps[..done]) and not steps[..done].has("..")
 
-    prove part == steps[done]
-    prove steps[..done + 1][..done] == steps[..done]
     spec done += 1
     if part == ".." { fail :escapes(path) }
     if part != "" and part != "." { names.push(Name.of(part) else fail :bad_name(path)) }

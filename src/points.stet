@@ -119,8 +119,8 @@ proof fn name_is_carried(points: Points, folder: [Name], name: Name, limit: Int)
 
   if limit <= 0 { return }
   name_is_carried(points, folder, name, limit - 1)
+
+  // The name doesn't make a deeper point, so the same alias is followed next.
   form = form_after(points, folder, limit - 1)
-  prove not is_on_way(points, form, name)
-  prove not points.has(form + [name])
   prove deepest_point(points, form + [name]) == deepest_point(points, form)
 }

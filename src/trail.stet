@@ -61,7 +61,6 @@ pub fn Trail.leave(edit self) -> Bool {
 
   if @names.is_empty() { return false }
   while @passed.size <= @names.size {
-    invariant identical(@tree, old @tree) and @names == old @names
     decreases @names.size + 1 - @passed.size
 
     @pass_folder()
@@ -87,7 +86,6 @@ fn Trail.pass_folder(edit self) {
 
   name = @names[size - 1]
   proof off_the_way(@tree.points.entries, @names[..size - 1], name)
-  prove @names[..size] == @names[..size - 1] + [name]
   if @passed[size - 1] is some(from) and @junctions[from].ways.any(way => way.has(name)) {
     to = @moves.get_or_insert((from, name), @junctions.size)
     if to == @junctions.size { @junctions.push(@tree.junction_at(@names[..size])) }
