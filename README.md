@@ -7,7 +7,8 @@ say what's in it.
 
 Whoever adds mounts and aliases is trusted, so don't let a sandbox's guests add them. The table sets
 no limits: a mount or an alias that's 4,000 names deep takes 300 MB, and 60 nested aliases can give
-one item two billion names.
+one item two billion names. Read-only is a layer's setting, and not a store's, so a writable layer
+over the same part of a store can still change what a read-only one shows.
 
 Add it with `stet add PATH/TO/THIS/FOLDER vfs/overlay`.
 
@@ -157,7 +158,8 @@ refuses the whole mount.
 - Inner paths are relative to the store, as in `art/hero.png`, and never have a `..`, a backslash, a
   NUL or a drive. That's a name that begins with one ASCII letter and a colon, such as `C:` or `d:x`.
   On every system, a path with one is bad, and listings leave it out. Other colons are legal.
-- A system's other special names, such as `CON` or `save:1` on Windows, are for the store to refuse.
+- A system's other special names are for the store to refuse. On Windows, those include `CON`, `save:1`
+  and `1:x`, which some of its rules take as a drive.
 - The table can't see symbolic links, so don't follow one at any name of a path, to read or to write.
   Even one that stays in its store can get past a marker or a layer's root. `io.Folder` follows none.
 - `entries_of` has to list all that a folder holds, or a removal will take it to be empty. Give a link,

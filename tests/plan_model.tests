@@ -1,4 +1,4 @@
-// When the model refuses to remove or rename a path, in the order of NOTES.md.
+// When the model refuses to remove or rename a path, in the order of README.md.
 
 import overlay { PlanError }
 import ./model { Model, Sheet, is_unreachable, is_within }
