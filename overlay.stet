@@ -11,6 +11,7 @@ pub module
 import ./src/changes {
   differ_only_at, has_extra, has_just_markers, ids_fit, layers_at, sets_marker,
 }
+import ./src/layer { Layer, Marker }
 import ./src/layer_id { make_id }
 import ./src/path_map { PathMap }
 import ./src/paths { Name, inner_text, parse_downward, virtual_text, walked }
@@ -19,17 +20,18 @@ import ./src/planning { has_nothing_to_lose }
 import ./src/points { Points, is_busy, is_refused, serving_stack }
 import ./src/read_back { is_written, write_is_exposed }
 import ./src/reverse { reads }
-import ./src/stack {
-  Layer, Marker, follows_parent, is_clear_above, is_editable, is_in_write_layer, is_read_only,
-  meets_file, reports_folders, write_would_show,
-}
+import ./src/store { meets_file, reports_folders }
 import ./src/tree { Place, Tree }
+import ./src/writing {
+  follows_parent, is_clear_above, is_editable, is_in_write_layer, is_read_only, receives,
+  write_would_show,
+}
 
-pub type Access = stack.Access
-pub type Destination = stack.Destination
-pub type Entry = stack.Entry
-pub type Item = stack.Item
-pub type Kind = stack.Kind
+pub type Access = layer.Access
+pub type Destination = writing.Destination
+pub type Entry = store.Entry
+pub type Item = layer.Item
+pub type Kind = store.Kind
 pub type LayerId = layer_id.LayerId
 pub type Location = plan.Location
 pub type NewMarker = plan.NewMarker
@@ -38,7 +40,7 @@ pub type Plan = plan.Plan
 pub type PlanError = planning.PlanError
 pub type Step = plan.Step
 pub type Steps = plan.Steps
-pub type WriteError = stack.WriteError
+pub type WriteError = writing.WriteError
 
 // Why the table refused a change.
 pub type TableError = layer_not_there(Text) | occupied(Text) | alias_loop(Text)
@@ -313,7 +315,7 @@ pub fn Table.resolve_write<E>(
   claim if succeeds {
     any place: Place {
       @tree.leads_to(path, place)
-        and (any layer in place.stack { layer.receives(result, place.inside) })
+        and (any layer in place.stack { receives(layer, result, place.inside) })
         and (in_place or is_in_write_layer(place.stack, place.inside, result))
         and (kind == :folder or place.branches.is_empty())
     }
@@ -373,7 +375,7 @@ pub fn Table.resolve_write<E>(
 
   place = @tree.place_of(path)
   if kind == :file and not place.branches.is_empty() { fail WriteError.folder_in_way }
-  stack.destination(place.stack, place.inside, kind, in_place, kind_of)
+  writing.destination(place.stack, place.inside, kind, in_place, kind_of)
 }
 
 // Once an accepted write is made, in place or not, the path resolves to what was written. before

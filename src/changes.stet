@@ -1,11 +1,11 @@
 // What each change does to a set of mounts and aliases, and what it leaves alone, for claims to
 // use.
 
+import ./layer { Layer, Marker }
 import ./layer_id { LayerId, is_given_for }
 import ./path_map { PathMap }
 import ./paths { Name, walked }
 import ./points { Points, inside_mount, real_path }
-import ./stack { Layer, Marker }
 
 // The layers that are mounted at exactly this path.
 pub spec fn layers_at(points: Points, at: [Name]) -> [Layer] {

@@ -1,8 +1,8 @@
 // What a caller has to do to carry out a removal or a rename.
 
+import ./layer { Layer }
 import ./layer_id { LayerId }
 import ./paths { Name, inner_text }
-import ./stack { Layer }
 
 // A path inside a store.
 pub data Location { store: Text, path: Text }

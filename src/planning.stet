@@ -1,14 +1,14 @@
 // Works out how to remove or rename a path by changing only its mount's highest writable layer.
 
+import ./layer { Layer }
 import ./paths { Name, is_name, virtual_text }
 import ./plan { Action, NewMarker, Plan, keeps_to_write_layer, make_plan }
 import ./points { inside_mount, is_busy, serving_stack }
-import ./stack {
-  Entry, Kind, Layer, Version, any_conceals, find, is_way_blocked, merge, stored_kind, versions_of,
-  write_level,
-}
+import ./stack { Version, any_conceals, find, merge, versions_of }
+import ./store { Entry, Kind, stored_kind }
 import ./subtree { items_beneath }
 import ./tree { Place, Tree }
+import ./writing { is_way_blocked, write_level }
 
 // Why there's no plan. If several apply, the first is given.
 pub table PlanError | message: Str {

@@ -1,8 +1,8 @@
 // What a set of mounts and aliases means, said slowly and plainly for claims to use. This shares no
 // code with the tree, whose lookups are proved to agree with it.
 
+import ./layer { Layer }
 import ./paths { Name, has_bad_step, steps_out_of }
-import ./stack { Layer }
 
 // A mount's layers, or the path that an alias stands for.
 pub type Point = mount(List<Layer>) | alias(List<Name>)

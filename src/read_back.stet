@@ -1,8 +1,11 @@
 // Why a write that's accepted is read back. This compares two functions that say what the stores
 // hold, one before the write and one after it.
 
+import ./layer { Item, Layer }
 import ./paths { Name, joined_names_read_back }
-import ./stack { Destination, Item, Kind, Layer, holds, is_apart, is_clear_above, is_exposed }
+import ./stack { is_exposed }
+import ./store { Kind, holds }
+import ./writing { Destination, is_apart, is_clear_above, receives }
 
 // Whether the stores now have an item, and nothing else that's new but the folders that lead to it.
 pub spec fn is_written<E>(
@@ -69,7 +72,7 @@ pub proof fn write_is_exposed<E>(
 
   joined_names_read_back(inner)
   prove every layer in stack {
-    if layer.receives(target, path) { inner == layer.root + path }
+    if receives(layer, target, path) { inner == layer.root + path }
   } by {
     joined_names_read_back(layer.root + path)
   }

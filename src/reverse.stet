@@ -1,13 +1,15 @@
 // Why a reverse lookup misses no name. Following the aliases of any name ends in a mount of the
 // store, and each form on the way reads the same item. So working backward meets every one.
 
+import ./layer { Item }
 import ./paths { Name, joined_names_read_back }
 import ./points {
-  Points, deepest_point, form_after, inside_mount, last_form_stays, leads_to_point, next_form,
-  real_path, serving_stack,
+  Points, form_after, inside_mount, last_form_stays, leads_to_point, next_form, real_path,
+  serving_stack,
 }
 import ./rings { aliases_run_out, has_no_ring }
-import ./stack { Item, Kind, shows }
+import ./stack { shows }
+import ./store { Kind }
 
 // Whether a virtual path resolves to a stored item.
 pub spec fn reads<E>(

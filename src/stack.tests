@@ -1,3 +1,4 @@
+import ./layer { Marker }
 import ./layer_id { make_id }
 import ./paths { parse_downward }
 import ../tests/stores { Stores }

@@ -1,7 +1,9 @@
 // Walks all that shows under a path in a stack.
 
+import ./layer { Layer }
 import ./paths { Name }
-import ./stack { Entry, Kind, Layer, Version }
+import ./stack { Version }
+import ./store { Entry }
 
 // An item that shows, by its path from the top of the walk.
 pub data Found { rest: List<Name>, shown: Version }

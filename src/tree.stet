@@ -2,22 +2,23 @@
 // serves each path.
 
 import ./changes { differ_only_at, has_extra, layers_at, sets_marker }
+import ./layer { Item, Layer, Marker }
 import ./layer_id { LayerId }
 import ./path_map { PathMap }
 import ./paths {
   Name, PathError, has_bad_step, inner_text, stays_inside, step_out_counts, steps_out_of, walked,
 }
 import ./points {
-  Point, Points, deepest_point, escapes, form_after, has_point_under, inside_mount, is_busy,
-  is_on_way, is_point, is_refused, last_form_stays, leads_to_point, next_form, real_path,
-  serving_stack,
+  Point, deepest_point, escapes, form_after, has_point_under, inside_mount, is_busy, is_on_way,
+  is_point, is_refused, last_form_stays, leads_to_point, next_form, real_path, serving_stack,
 }
 import ./reverse { covers_aliases, covers_mounts, is_thorough, no_name_is_missed, reads }
 import ./rings {
   aliases_run_out, dead_end_makes_no_ring, has_no_ring, is_dead_end, keeps_away, no_alias_no_ring,
   overlaps, target_of,
 }
-import ./stack { Entry, Item, Kind, Layer, Marker, find, merge }
+import ./stack { find, merge }
+import ./store { Entry, Kind }
 import ./trail { Junction, Trail }
 
 pub type Tree {

@@ -1,7 +1,6 @@
 // Stores in memory, for the tests to mount.
 
-import ../src/plan { Location, Step }
-import ../src/stack { Entry, Kind }
+import overlay { Entry, Kind, Location, Step }
 
 // Each key is a store and a path inside it. A file's content is its own name, unless a step of a
 // plan put it there.
