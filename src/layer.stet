@@ -111,6 +111,18 @@ pub fn Layer.has_file_on_way<E>(self, path: [Name], kind_of: fn(Str, Str) -> Kin
   false
 }
 
+// Whether the layer has no copy, marker or file in the way of a path, so that a lower copy can
+// show.
+pub spec fn Layer.lets_through<E>(
+  self,
+  path: [Name],
+  kind_of: fn(Str, Str) -> Kind? fails E,
+) -> Bool {
+  @kind_at(path, kind_of) returns none
+    and not @is_marked(path)
+    and @has_file_on_way(path, kind_of) returns false
+}
+
 // Whether a layer has no copy of a path, and no marker on it.
 pub spec fn Layer.lacks<E>(self, path: [Name], kind_of: fn(Str, Str) -> Kind? fails E) -> Bool {
   opaque

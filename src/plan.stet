@@ -3,6 +3,7 @@
 import ./layer { Layer }
 import ./layer_id { LayerId }
 import ./paths { Name, inner_text }
+import ./stack { is_write_level }
 
 // A path inside a store.
 pub data Location { store: Text, path: Text }
@@ -75,8 +76,7 @@ pub type Plan {
 // Whether each step keeps to the highest writable layer of a stack, and any marker is in it too.
 pub spec fn keeps_to_write_layer(plan: Plan, stack: [Layer]) -> Bool {
   any level, layer in stack {
-    layer.access == :writable
-      and (every upper in stack[..level] { upper.access == :read_only })
+    is_write_level(stack, level)
       and (if plan.marker is some(marker) { marker.layer == layer.id })
       and plan.is_aimed_at(layer)
   }

@@ -4,11 +4,11 @@ import ./layer { Layer }
 import ./paths { Name, is_name, virtual_text }
 import ./plan { Action, NewMarker, Plan, keeps_to_write_layer, make_plan }
 import ./points { inside_mount, is_busy, serving_stack }
-import ./stack { Version, any_conceals, find, merge, versions_of }
+import ./stack { Version, any_conceals, find, is_write_level, merge, versions_of, write_level }
 import ./store { Entry, Kind, stored_kind }
 import ./subtree { items_beneath }
 import ./tree { Place, Tree }
-import ./writing { is_way_blocked, write_level }
+import ./writing { is_way_blocked }
 
 // Why there's no plan. If several apply, the first is given.
 pub table PlanError | message: Str {
@@ -37,8 +37,7 @@ pub spec fn has_nothing_to_lose<E>(
   entries_of: fn(Str, Str) -> List<Entry> fails E,
 ) -> Bool {
   any level, layer in stack {
-    layer.access == :writable
-      and (every upper in stack[..level] { upper.access == :read_only })
+    is_write_level(stack, level)
       and if layer.holds(path, :folder, kind_of) { lists_only_dots(layer, path, entries_of) }
   }
 }

@@ -1,11 +1,21 @@
-// Which of a mount's layers shows through at a path. A stack is a list of layers with the highest
-// first.
+// Which of a mount's layers shows through at a path, and which one takes changes. A stack is a list
+// of layers with the highest first.
 
 import ./layer { Item, Layer }
 import ./paths { Name }
 import ./store { Entry, Kind, reports_folders }
 
-// Whether an item is a layer's copy of a path, with no copy, marker or file in the way above it.
+// Whether this is the level of the highest writable layer.
+pub spec fn is_write_level(stack: [Layer], level: Int) -> Bool {
+  0 <= level < stack.size
+    and stack[level].access == :writable
+    and every upper in stack[..level] { upper.access == :read_only }
+}
+
+// Returns the level of the highest writable layer.
+pub fn write_level(stack: [Layer]) -> Size? { stack.find_where(layer => layer.access == :writable) }
+
+// Whether an item is a layer's copy of a path, and each layer above it lets it through.
 pub spec fn shows<E>(
   stack: [Layer],
   path: [Name],
@@ -16,11 +26,7 @@ pub spec fn shows<E>(
     layer.provides(item, path)
       and layer.kind_at(path, kind_of) returns some(kind)
       and kind == item.kind
-      and every upper in stack[..level] {
-        upper.kind_at(path, kind_of) returns none
-          and not upper.is_marked(path)
-          and upper.has_file_on_way(path, kind_of) returns false
-      }
+      and every upper in stack[..level] { upper.lets_through(path, kind_of) }
   }
 }
 
@@ -89,11 +95,7 @@ pub fn find<E>(stack: [Layer], path: [Name], kind_of: fn(Str, Str) -> Kind? fail
   claim every level, layer in stack {
     if succeeds
         and layer.kind_at(path, kind_of) returns some(kind)
-        and (every upper in stack[..level] {
-          upper.kind_at(path, kind_of) returns none
-            and not upper.is_marked(path)
-            and upper.has_file_on_way(path, kind_of) returns false
-        }) {
+        and (every upper in stack[..level] { upper.lets_through(path, kind_of) }) {
       result is some(item) and layer.provides(item, path) and item.kind == kind
     }
   }
@@ -167,11 +169,7 @@ pub fn any_conceals<E>(
   kind_of: fn(Str, Str) -> Kind? fails E,
 ) -> Bool fails E {
   claim if succeeds {
-    result != every layer in layers {
-      layer.kind_at(path, kind_of) returns none
-        and not layer.is_marked(path)
-        and layer.has_file_on_way(path, kind_of) returns false
-    }
+    result != every layer in layers { layer.lets_through(path, kind_of) }
   }
 
   claim if succeeds and not result {

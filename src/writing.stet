@@ -3,7 +3,7 @@
 import ./layer { Item, Layer }
 import ./layer_id { LayerId }
 import ./paths { Name, inner_text }
-import ./stack { any_conceals, find, shows, shows_file_on_way }
+import ./stack { any_conceals, find, is_write_level, shows, shows_file_on_way, write_level }
 import ./store { Kind, answer_is_held, can_make_way, meets_file, reports_folders }
 
 // Where to write, and what the path reads as now. If that's in another layer, an edit has to start
@@ -61,8 +61,7 @@ pub fn destination<E>(
 
   claim if fails :shadowed {
     any level, layer in stack {
-      layer.access == :writable
-        and (in_place or every upper in stack[..level] { upper.access == :read_only })
+      (is_write_level(stack, level) or (in_place and layer.access == :writable))
         and not would_show(layer, stack[..level], path, kind, kind_of)
     }
   }
@@ -130,12 +129,9 @@ pub spec fn is_read_only(stack: [Layer]) -> Bool {
 // Whether a destination is the path's place under the root of the highest writable layer.
 pub spec fn is_in_write_layer(stack: [Layer], path: [Name], target: Destination) -> Bool {
   any level, layer in stack {
-    receives(layer, target, path) and every upper in stack[..level] { upper.access == :read_only }
+    is_write_level(stack, level) and receives(layer, target, path)
   }
 }
-
-// Returns the level of the highest writable layer.
-pub fn write_level(stack: [Layer]) -> Size? { stack.find_where(layer => layer.access == :writable) }
 
 // Whether an item is a writable layer's copy of a path.
 pub spec fn is_editable(stack: [Layer], path: [Name], item: Item?) -> Bool {
@@ -231,8 +227,8 @@ pub fn is_way_blocked<E>(
     or not can_make_way(stack[level].store, stack[level].root + path, kind_of)
 }
 
-// Whether a write to a path in a layer would show through those above it. None has a copy, a
-// marker or a file in the way now, and none would get one from the write itself.
+// Whether a write to a path in a layer would show through those above it. Each lets the path
+// through now, and the write itself wouldn't put anything in its way.
 spec fn would_show<E>(
   layer: Layer,
   uppers: [Layer],
@@ -241,9 +237,7 @@ spec fn would_show<E>(
   kind_of: fn(Str, Str) -> Kind? fails E,
 ) -> Bool {
   every upper in uppers {
-    upper.kind_at(path, kind_of) returns none
-      and not upper.is_marked(path)
-      and upper.has_file_on_way(path, kind_of) returns false
+    upper.lets_through(path, kind_of)
       and (upper.store != layer.store or is_apart(upper.root, path, layer.root + path, kind))
   }
 }
