@@ -3,7 +3,7 @@
 import ./layer_id { LayerId }
 import ./path_map { PathMap }
 import ./paths { Name, inner_text }
-import ./store { Kind, answer_is_held, holds, reports_folders }
+import ./store { Kind, answer_is_held, holds, reports_folders, walk_toward }
 
 pub type Access = read_only | writable
 
@@ -103,12 +103,7 @@ pub fn Layer.has_file_on_way<E>(self, path: [Name], kind_of: fn(Str, Str) -> Kin
     }
   }
 
-  for size in 0..path.size {
-    kind = @kind_at(path[..size], kind_of) else return false
-    if kind == :file { return true }
-  }
-
-  false
+  walk_toward(path, folder => @kind_at(folder, kind_of)).ends_at_file
 }
 
 // Whether the layer has no copy, marker or file in the way of a path, so that a lower copy can

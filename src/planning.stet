@@ -5,7 +5,7 @@ import ./paths { Name, is_name, virtual_text }
 import ./plan { Action, NewMarker, Plan, keeps_to_write_layer, make_plan }
 import ./points { inside_mount, is_busy, serving_stack }
 import ./stack { Version, any_conceals, find, is_write_level, merge, versions_of, write_level }
-import ./store { Entry, Kind, stored_kind }
+import ./store { Entry, Kind, stored_way }
 import ./subtree { items_beneath }
 import ./tree { Place, Tree }
 import ./writing { is_way_blocked }
@@ -176,7 +176,7 @@ pub fn renaming<E>(
 
   inner = stack[level].root + target
   var actions = List<Action>()
-  for size in count_parents(stack[level].store, inner, kind_of)..inner.size {
+  for size in stored_way(stack[level].store, inner, kind_of).folders..inner.size {
     actions.push(:make_parent(size))
   }
 
@@ -189,16 +189,6 @@ pub fn renaming<E>(
   }
 
   make_plan(stack, level, source, target, actions, marker_for(place, level, kind_of))
-}
-
-// Counts the folders on the way to a path that a store already has, starting with its top.
-fn count_parents<E>(store: Str, inner: [Name], kind_of: fn(Str, Str) -> Kind? fails E) -> Size
-    fails E {
-  for size in 0..inner.size {
-    if stored_kind(store, inner[..size], kind_of) is none { return size }
-  }
-
-  inner.size
 }
 
 // Whether a change to the writable layer at one path could change another layer at a second.

@@ -3,7 +3,7 @@
 
 import ./layer { Item, Layer }
 import ./paths { Name }
-import ./store { Entry, Kind, reports_folders }
+import ./store { Entry, Kind, reports_folders, walk_toward }
 
 // Whether this is the level of the highest writable layer.
 pub spec fn is_write_level(stack: [Layer], level: Int) -> Bool {
@@ -193,14 +193,10 @@ pub fn shows_file_on_way<E>(
   path: [Name],
   kind_of: fn(Str, Str) -> Kind? fails E,
 ) -> Bool fails E {
-  for size in 0..path.size {
-    (_, kind) = highest_copy(stack, path[..size], kind_of) else return false
+  way = walk_toward(path, folder => highest_copy(stack, folder, kind_of)?.1)
 
-    // A find walks the whole way again, so it's only asked about the first file.
-    if kind == :file { return find(stack, path[..size], kind_of) is not none }
-  }
-
-  false
+  // A find walks the whole way again, so it's only asked about the first file.
+  way.ends_at_file and find(stack, path[..way.folders], kind_of) is not none
 }
 
 // One layer's copy of a path.

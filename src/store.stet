@@ -7,13 +7,26 @@ pub type Kind = file | folder
 // A name in a folder.
 pub data Entry { name: Text, kind: Kind }
 
-pub fn stored_kind<E>(store: Str, inner: [Name], kind_of: fn(Str, Str) -> Kind? fails E) -> Kind?
+fn stored_kind<E>(store: Str, inner: [Name], kind_of: fn(Str, Str) -> Kind? fails E) -> Kind?
     fails E {
   claim every path: Text {
     if succeeds and path == inner.join("/") and kind_of(store, path) returns kind { result == kind }
   }
 
   kind_of(store, inner_text(inner))
+}
+
+// How far a walk toward a path got: how many folders it passed, and whether a file then stopped it.
+pub data Way { folders: Size, ends_at_file: Bool }
+
+// Asks about each folder on the way to a path, from the top, until one is missing or is a file.
+pub fn walk_toward<E>(path: [Name], kind_at: fn([Name]) -> Kind? fails E) -> Way fails E {
+  for size in 0..path.size {
+    kind = kind_at(path[..size])
+    if kind != :folder { return Way { folders: size, ends_at_file: kind == :file } }
+  }
+
+  Way { folders: path.size, ends_at_file: false }
 }
 
 // Whether a store has an item of this kind at a path.
@@ -68,16 +81,11 @@ pub spec fn meets_file<E>(
   }
 }
 
-// Whether a store could make the folders that lead to a path. Unlike a read, that also depends on
-// what's above a layer's root.
-pub fn can_make_way<E>(store: Str, inner: [Name], kind_of: fn(Str, Str) -> Kind? fails E) -> Bool
+// Walks toward a path from the top of a store. Unlike a read, a write depends on what's above a
+// layer's root, since it may have to make those folders.
+pub fn stored_way<E>(store: Str, inner: [Name], kind_of: fn(Str, Str) -> Kind? fails E) -> Way
     fails E {
-  claim if succeeds and result { not meets_file(store, inner, kind_of) }
+  claim if succeeds and not result.ends_at_file { not meets_file(store, inner, kind_of) }
 
-  for size in 0..inner.size {
-    kind = stored_kind(store, inner[..size], kind_of) else return true
-    if kind == :file { return false }
-  }
-
-  true
+  walk_toward(inner, folder => stored_kind(store, folder, kind_of))
 }

@@ -4,7 +4,7 @@ import ./layer { Item, Layer }
 import ./layer_id { LayerId }
 import ./paths { Name, inner_text }
 import ./stack { any_conceals, find, is_write_level, shows, shows_file_on_way, write_level }
-import ./store { Kind, answer_is_held, can_make_way, meets_file, reports_folders }
+import ./store { Kind, answer_is_held, meets_file, reports_folders, stored_way }
 
 // Where to write, and what the path reads as now. If that's in another layer, an edit has to start
 // by copying it.
@@ -224,7 +224,7 @@ pub fn is_way_blocked<E>(
   kind_of: fn(Str, Str) -> Kind? fails E,
 ) -> Bool fails E {
   shows_file_on_way(stack, path, kind_of)
-    or not can_make_way(stack[level].store, stack[level].root + path, kind_of)
+    or stored_way(stack[level].store, stack[level].root + path, kind_of).ends_at_file
 }
 
 // Whether a write to a path in a layer would show through those above it. Each lets the path
