@@ -60,7 +60,8 @@ pub fn find<E>(stack: [Layer], path: [Name], kind_of: fn(Str, Str) -> Kind? fail
     if kind_of(item.store, item.path) returns kind { kind == item.kind }
   }
 
-  // It finds the item that shows, and nothing if none does.
+  // It finds the item that shows, and nothing if none does. Only a higher layer can conceal a copy,
+  // so a marker in its own layer or a lower one never does.
   claim if succeeds and result is some(item) { shows(stack, path, item, kind_of) }
   claim every item: Item {
     if succeeds and shows(stack, path, item, kind_of) { result == item }
@@ -79,6 +80,7 @@ pub fn find<E>(stack: [Layer], path: [Name], kind_of: fn(Str, Str) -> Kind? fail
     }
   }
 
+  // A write relies on this one, to know the kind of what its layer holds without asking again.
   claim every level, layer in stack {
     every kind: Kind {
       if succeeds
@@ -88,15 +90,6 @@ pub fn find<E>(stack: [Layer], path: [Name], kind_of: fn(Str, Str) -> Kind? fail
           }) {
         result is some(item) and item.kind == kind
       }
-    }
-  }
-
-  // Only a higher layer can conceal a copy, so a marker in its own layer or a lower one never does.
-  claim every level, layer in stack {
-    if succeeds
-        and layer.kind_at(path, kind_of) returns some(kind)
-        and (every upper in stack[..level] { upper.lets_through(path, kind_of) }) {
-      result is some(item) and layer.provides(item, path) and item.kind == kind
     }
   }
 
