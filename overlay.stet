@@ -14,7 +14,7 @@ import ./src/changes {
 import ./src/layer { Layer, Marker }
 import ./src/layer_id { make_id }
 import ./src/path_map { PathMap }
-import ./src/paths { Name, inner_text, parse_downward, virtual_text, walked }
+import ./src/paths { Name, inner_text, parse_downward, parse_inner, virtual_text, walked }
 import ./src/plan { keeps_to_write_layer }
 import ./src/planning { has_nothing_to_lose }
 import ./src/points { Points, is_busy, is_refused, serving_stack }
@@ -539,9 +539,7 @@ pub fn Table.names_of<E>(
     }
   }
 
-  // A store has no mounts or aliases, so a parent step only has to stay under its top.
-  inner = Tree.new().parse(path)
-  names = @tree.names_of(store, inner, kind_of)
+  names = @tree.names_of(store, parse_inner(path), kind_of)
   texts = names.map(name => virtual_text(name)).sorted()
   prove every text in texts {
     any name in names { paths.spells(text, name) }
