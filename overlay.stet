@@ -317,7 +317,7 @@ pub fn Table.resolve_write<E>(
       @tree.leads_to(path, place)
         and (any layer in place.stack { receives(layer, result, place.inside) })
         and (in_place or is_in_write_layer(place.stack, place.inside, result))
-        and (kind == :folder or place.branches.is_empty())
+        and (kind == :folder or place.ways.is_empty())
     }
   }
 
@@ -374,7 +374,7 @@ pub fn Table.resolve_write<E>(
   }
 
   place = @tree.place_of(path)
-  if kind == :file and not place.branches.is_empty() { fail WriteError.folder_in_way }
+  if kind == :file and not place.ways.is_empty() { fail WriteError.folder_in_way }
   writing.destination(place.stack, place.inside, kind, in_place, kind_of)
 }
 

@@ -78,8 +78,8 @@ pub fn removal<E>(
     }
   }
 
-  if tree.is_busy(names) { fail :busy }
   place = tree.locate(names)
+  if place.is_busy() { fail :busy }
   stack = place.stack
   path = place.inside
   shown = versions_of(stack, path, kind_of).first() else fail :not_found
@@ -147,9 +147,10 @@ pub fn renaming<E>(
     keeps_to_write_layer(result, serving_stack(tree.points.entries, old_names))
   }
 
-  if tree.is_busy(old_names) or tree.is_busy(new_names) { fail :busy }
   place = tree.locate(old_names)
+  if place.is_busy() { fail :busy }
   new_place = tree.locate(new_names)
+  if new_place.is_busy() { fail :busy }
   stack = place.stack
   source = place.inside
   target = new_place.inside

@@ -6,16 +6,25 @@ import ./paths { Name }
 import ./points { Points, is_busy, is_point, leads_on, off_the_way }
 import ./tree { Tree }
 
-// How a folder stands to the points, as it's written or after following some aliases. The ways are
-// the names in it that lead to one.
-pub data Junction { is_point: Bool, ways: List<read Set<Name>>, folder: ProofOnly<List<Name>> }
+// What a parent step needs to know of a folder's place.
+data Junction { is_point: Bool, ways: List<read Set<Name>>, folder: ProofOnly<List<Name>> }
 
-pub spec fn Junction.is_right(self, points: Points) -> Bool {
+spec fn Junction.is_right(self, points: Points) -> Bool {
   @is_point == is_point(points, @folder) and every name: Name {
     if leads_on(points, @folder, name) {
       any way in @ways { way.has(name) }
     }
   }
+}
+
+fn junction_at(tree: Tree, folder: [Name]) -> Junction {
+  from tree
+  claim never panics
+  claim terminates
+  claim result.folder == folder and result.is_right(tree.points.entries)
+
+  place = tree.locate(folder)
+  Junction { is_point: place.is_point, ways: place.ways, folder: proof_only(folder) }
 }
 
 pub type Trail {
@@ -80,7 +89,7 @@ fn Trail.pass_folder(edit self) {
   size = @passed.size
   if size == 0 {
     @passed.push(@junctions.size)
-    @junctions.push(@tree.junction_at([]))
+    @junctions.push(junction_at(@tree, []))
     return
   }
 
@@ -88,7 +97,7 @@ fn Trail.pass_folder(edit self) {
   proof off_the_way(@tree.points.entries, @names[..size - 1], name)
   if @passed[size - 1] is some(from) and @junctions[from].ways.any(way => way.has(name)) {
     to = @moves.get_or_insert((from, name), @junctions.size)
-    if to == @junctions.size { @junctions.push(@tree.junction_at(@names[..size])) }
+    if to == @junctions.size { @junctions.push(junction_at(@tree, @names[..size])) }
     @passed.push(to)
   } else {
     @passed.push(none)

@@ -10,7 +10,8 @@ import ./paths {
 }
 import ./points {
   Point, deepest_point, escapes, form_after, has_point_under, inside_mount, is_busy, is_on_way,
-  is_point, is_refused, last_form_stays, leads_to_point, next_form, real_path, serving_stack,
+  is_point, is_refused, last_form_stays, leads_on, leads_to_point, next_form, real_path,
+  serving_stack,
 }
 import ./reverse { covers_aliases, covers_mounts, is_thorough, no_name_is_missed, reads }
 import ./rings {
@@ -19,7 +20,7 @@ import ./rings {
 }
 import ./stack { find, merge }
 import ./store { Entry, Kind }
-import ./trail { Junction, Trail }
+import ./trail { Trail }
 
 pub type Tree {
   pub readonly points: PathMap<Point> = PathMap.new(),
@@ -53,10 +54,15 @@ pub data Place {
   point: List<Name>,
   stack: [Layer],
   inside: List<Name>,
-  // The forms that the path took which have deeper points under them. If there are any, it's a
-  // folder, whatever is stored there.
-  branches: List<List<Name>>,
+  // Whether the path is itself a mount or an alias, in any of the forms that it took.
+  is_point: Bool,
+  // For each form that has a deeper point under it, the names in it that lead to one. If there are
+  // any, the path is a folder, whatever is stored there.
+  ways: List<read Set<Name>>,
 }
+
+// Whether the path is a point or leads to one, either as it's written or through aliases.
+pub fn Place.is_busy(self) -> Bool { @is_point or not @ways.is_empty() }
 
 pub fn Tree.new() -> Tree { Tree {} }
 
@@ -112,58 +118,13 @@ pub fn Tree.parse(self, path: Str) -> List<Name> fails PathError {
   trail.into_names()
 }
 
-pub fn Tree.junction_at(self, folder: [Name]) -> Junction {
-  from self
-  claim never panics
-  claim terminates
-  claim result.folder == folder and result.is_right(@points.entries)
-
-  var form = copy folder
-  var junction = Junction { is_point: false, ways: [], folder: proof_only(folder) }
-  for hop in 0..=@points.entries.size {
-    invariant form == form_after(@points.entries, folder, hop) and junction.folder == folder
-    invariant junction.is_point == any earlier in 0..hop {
-      @points.entries.has(form_after(@points.entries, folder, earlier))
-    }
-
-    invariant every earlier in 0..hop {
-      every name: Name {
-        if is_on_way(@points.entries, form_after(@points.entries, folder, earlier), name) {
-          any way in junction.ways { way.has(name) }
-        }
-      }
-    }
-
-    prove @points.deepest(form) == deepest_point(@points.entries, form)
-    proof if next_form(@points.entries, form) is none {
-      last_form_stays(@points.entries, folder, hop, @points.entries.size)
-    }
-
-    if @branches.get(form) is some(names) { junction.ways.push(names) }
-    size = @points.deepest(form) else return junction
-    if size == form.size { junction.is_point = true }
-    :alias(target) = @points.entries[form[..size]] else return junction
-    form = target + form[size..]
-    prove hop < @points.entries.size by { aliases_run_out(@points.entries, folder) }
-  }
-
-  aliases_loop()
-}
-
-// Whether a path is a point or leads to one, either as it's written or through aliases.
-pub fn Tree.is_busy(self, path: [Name]) -> Bool {
-  claim result == is_busy(@points.entries, path)
-
-  @junction_at(path).is_point or not @locate(path).branches.is_empty()
-}
-
 // Whether the text of a path leads to a place, once its "." and ".." and its aliases are followed.
 pub spec fn Tree.leads_to(self, path: Str, place: Place) -> Bool {
   any names: List<Name> {
     names == walked(path.parts('/'))
       and identical(place.stack, serving_stack(@points.entries, names))
       and place.inside == inside_mount(@points.entries, names)
-      and place.branches.is_empty() != leads_to_point(@points.entries, names)
+      and place.ways.is_empty() != leads_to_point(@points.entries, names)
   }
 }
 
@@ -177,7 +138,7 @@ pub fn Tree.place_of(self, path: Str) -> Place fails PathError {
     if succeeds and @leads_to(path, other) {
       identical(other.stack, result.stack)
         and other.inside == result.inside
-        and other.branches.is_empty() == result.branches.is_empty()
+        and other.ways.is_empty() == result.ways.is_empty()
     }
   }
 
@@ -210,10 +171,18 @@ pub fn Tree.locate(self, start: [Name]) -> Place {
   claim identical(result.stack, serving_stack(@points.entries, start))
   claim result.inside == inside_mount(@points.entries, start)
 
-  // It has branches just if a mount or an alias is somewhere under it.
-  claim result.branches.is_empty() != leads_to_point(@points.entries, start)
+  // It has ways just if a mount or an alias is somewhere under it, and they miss no name.
+  claim result.ways.is_empty() != leads_to_point(@points.entries, start)
+  claim every name: Name {
+    if leads_on(@points.entries, start, name) {
+      any way in result.ways { way.has(name) }
+    }
+  }
 
-  var path = copy start, branches = List<List<Name>>()
+  claim result.is_point == is_point(@points.entries, start)
+  claim result.is_busy() == is_busy(@points.entries, start)
+
+  var path = copy start, is_at_point = false, ways = List<read Set<Name>>()
   for hop in 0..=@points.entries.size {
     invariant if hop == 0 {
       path == start
@@ -222,8 +191,20 @@ pub fn Tree.locate(self, start: [Name]) -> Place {
     }
 
     invariant path == form_after(@points.entries, start, hop)
-    invariant branches.is_empty() != any earlier in 0..hop {
+    invariant is_at_point == any earlier in 0..hop {
+      @points.entries.has(form_after(@points.entries, start, earlier))
+    }
+
+    invariant ways.is_empty() != any earlier in 0..hop {
       has_point_under(@points.entries, form_after(@points.entries, start, earlier))
+    }
+
+    invariant every earlier in 0..hop {
+      every name: Name {
+        if is_on_way(@points.entries, form_after(@points.entries, start, earlier), name) {
+          any way in ways { way.has(name) }
+        }
+      }
     }
 
     proof branch_has_point_under(self, path)
@@ -232,10 +213,16 @@ pub fn Tree.locate(self, start: [Name]) -> Place {
       last_form_stays(@points.entries, start, hop, @points.entries.size)
     }
 
-    if @branches.has(path) { branches.push(path) }
-    size = @points.deepest(path) else return Place { point: [], stack: [], inside: path, branches }
+    if @branches.get(path) is some(names) { ways.push(names) }
+    size = @points.deepest(path)
+      else return Place { point: [], stack: [], inside: path, is_point: is_at_point, ways }
+
+    if size == path.size { is_at_point = true }
     match @points.entries[path[..size]] {
-      :mount(stack) => return Place { point: path[..size], stack, inside: path[size..], branches }
+      :mount(stack) => {
+        inside = path.split_off(size)
+        return Place { point: path, stack, inside, is_point: is_at_point, ways }
+      }
       :alias(target) => path = target + path[size..]
     }
 
@@ -254,12 +241,11 @@ fn aliases_loop() -> never {
 
 // Whether the mount's layers show an item here, and no deeper point makes a folder of it.
 pub spec fn Place.shows<E>(self, item: Item, kind_of: fn(Str, Str) -> Kind? fails E) -> Bool {
-  stack.shows(@stack, @inside, item, kind_of) and (@branches.is_empty() or item.kind == :folder)
+  stack.shows(@stack, @inside, item, kind_of) and (@ways.is_empty() or item.kind == :folder)
 }
 
 pub spec fn Place.exposes<E>(self, item: Item, kind_of: fn(Str, Str) -> Kind? fails E) -> Bool {
-  stack.is_exposed(@stack, @inside, item, kind_of)
-    and (@branches.is_empty() or item.kind == :folder)
+  stack.is_exposed(@stack, @inside, item, kind_of) and (@ways.is_empty() or item.kind == :folder)
 }
 
 // Returns the stored item that shows at this place.
@@ -277,12 +263,12 @@ pub fn Place.item<E>(self, kind_of: fn(Str, Str) -> Kind? fails E) -> Item? fail
   }
 
   item = try find(@stack, @inside, kind_of)
-  if not @branches.is_empty() and item.kind == :file { none } else { item }
+  if not @ways.is_empty() and item.kind == :file { none } else { item }
 }
 
 // Whether an item of this kind shows here, or it's a folder because a deeper point needs one.
 pub spec fn Place.is_a<E>(self, kind: Kind, kind_of: fn(Str, Str) -> Kind? fails E) -> Bool {
-  (kind == :folder and not @branches.is_empty())
+  (kind == :folder and not @ways.is_empty())
     or any item: Item { @shows(item, kind_of) and item.kind == kind }
 }
 
@@ -291,7 +277,7 @@ pub fn Place.kind<E>(self, kind_of: fn(Str, Str) -> Kind? fails E) -> Kind? fail
     if succeeds { (result == kind) == @is_a(kind, kind_of) }
   }
 
-  if @branches.is_empty() { @item(kind_of)?.kind } else { :folder }
+  if @ways.is_empty() { @item(kind_of)?.kind } else { :folder }
 }
 
 // Returns a folder's entries in order of name, or none if the path isn't a folder.
@@ -305,9 +291,9 @@ pub fn Tree.list<E>(
   if place.kind(kind_of) != :folder { return none }
 
   var kinds = merge(place.stack, place.inside, kind_of, entries_of)
-  for branch in place.branches {
+  for way in place.ways {
     // A deeper point wins over what's stored under its name, even if it has nothing to show.
-    for name in @branches[branch] {
+    for name in way {
       if @locate(folder + [name]).kind(kind_of) is some(kind) {
         kinds[name] = kind
       } else {
