@@ -539,7 +539,7 @@ pub fn Table.names_of<E>(
     }
   }
 
-  names = @tree.names_of(store, parse_inner(path), kind_of)
+  names = reverse.names_of(@tree, store, parse_inner(path), kind_of)
   texts = names.map(name => virtual_text(name)).sorted()
   prove every text in texts {
     any name in names { paths.spells(text, name) }

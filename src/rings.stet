@@ -1,12 +1,102 @@
-// Why every lookup ends. One that followed an alias twice would have gone round a ring, so without
-// a ring it runs out of aliases.
+// Finds the ring that a new alias would close, and proves that every lookup then ends. One that
+// followed an alias twice would have gone round a ring, so without a ring it runs out of aliases.
 
+import ./branches { Branches, has_every_step, has_step }
+import ./path_map { PathMap }
 import ./paths { Name }
-import ./points { Points, deepest_point, form_after, last_form_stays, next_form, real_path }
+import ./points { Point, Points, deepest_point, form_after, last_form_stays, next_form, real_path }
 
-pub spec fn overlaps(a: [Name], b: [Name]) -> Bool { a.is_prefix_of(b) or b.is_prefix_of(a) }
+// Whether a new alias would close a ring in which each one's target overlaps the next one's path.
+// That covers a lookup that never ends, and a folder inside itself, whose items would have endless
+// names. It gives no credit to a mount that breaks the ring, since that may be unmounted.
+pub fn would_loop(points: PathMap<Point>, branches: Branches, at: [Name], target: [Name]) -> Bool {
+  proved require has_every_step(branches, points.entries)
+  claim result or any reached: Set<List<Name>> { is_dead_end(points.entries, at, target, reached) }
 
-pub spec fn target_of(points: Points, at: [Name]) -> [Name]? {
+  var waiting: List<List<Name>> = [target], seen = Set<List<Name>>()
+  while waiting.pop() is some(path) {
+    invariant waiting.has(target) or keeps_away(points.entries, target, at, seen)
+    invariant every alias in seen {
+      target_of(points.entries, alias) is some(next)
+        and (waiting.has(next) or keeps_away(points.entries, next, at, seen))
+    }
+
+    if path.starts_with(at) or at.starts_with(path) { return true }
+    spec seen_before = seen
+    spec waiting_before = waiting
+    others = overlapping(points, branches, path)
+    for done, other in others {
+      invariant every alias in seen_before { seen.has(alias) }
+      invariant every next in waiting_before { waiting.has(next) }
+      invariant every alias in seen {
+        seen_before.has(alias)
+          or (target_of(points.entries, alias) is some(next) and waiting.has(next))
+      }
+
+      invariant every alias in others[..done] {
+        target_of(points.entries, alias) is none or seen.has(alias)
+      }
+
+      if points.get(other) is some(:alias(next)) and seen.add(other) { waiting.push(next) }
+    }
+
+    prove keeps_away(points.entries, path, at, seen)
+  }
+
+  prove is_dead_end(points.entries, at, target, seen)
+  false
+}
+
+// Returns the folders on the way to a path that are shallow enough to be points, the path itself,
+// and the branches and points under it.
+fn overlapping(points: PathMap<Point>, branches: Branches, path: [Name]) -> List<List<Name>> {
+  proved require has_every_step(branches, points.entries)
+  claim every at, _ in points.entries {
+    if overlaps(path, at) { result.has(at) }
+  }
+
+  var found = List.filled_by(min(path.size, points.depth + 1), size => copy path[..size])
+  var waiting: List<List<Name>> = [path]
+  prove every at, _ in points.entries {
+    if overlaps(path, at) {
+      if at.size < path.size { found[at.size] == at } else { waiting[0].is_prefix_of(at) }
+    }
+  }
+
+  while waiting.pop() is some(folder) {
+    invariant every at, _ in points.entries {
+      if overlaps(path, at) {
+        found.has(at) or any above in waiting { above.is_prefix_of(at) }
+      }
+    }
+
+    spec waiting_before = waiting
+    if branches.get(folder) is some(names) {
+      for name in names {
+        invariant every above in waiting_before { waiting.has(above) }
+        invariant every done in names { _rest.has(done) or waiting.has(folder + [done]) }
+
+        waiting.push(folder + [name])
+      }
+    }
+
+    prove every at, _ in points.entries {
+      if folder.is_prefix_of(at) and folder.size < at.size {
+        has_step(branches, at[..folder.size], at[folder.size])
+          and waiting.has(folder + [at[folder.size]])
+          and (folder + [at[folder.size]]).is_prefix_of(at)
+      }
+    }
+
+    found.push(folder)
+  }
+
+  found
+}
+
+spec fn overlaps(a: [Name], b: [Name]) -> Bool { a.is_prefix_of(b) or b.is_prefix_of(a) }
+
+spec fn target_of(points: Points, at: [Name]) -> [Name]? {
   if points.get(at) is some(:alias(target)) { target } else { none }
 }
 
@@ -90,12 +180,7 @@ pub proof fn no_alias_no_ring(before: Points, after: Points) {
 }
 
 // Whether a target doesn't overlap a path, and every alias that it does overlap is in a set.
-pub spec fn keeps_away(
-  points: Points,
-  target: [Name],
-  from: [Name],
-  reached: Set<List<Name>>,
-) -> Bool {
+spec fn keeps_away(points: Points, target: [Name], from: [Name], reached: Set<List<Name>>) -> Bool {
   not overlaps(target, from) and every at, point in points {
     if point is :alias(_) and overlaps(target, at) { reached.has(at) }
   }

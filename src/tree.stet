@@ -1,45 +1,31 @@
 // The shape of the virtual tree: its mounts and aliases, together called points, and so which stack
 // serves each path.
 
+import ./branches { Branches, has_every_step, has_no_stray_step, has_step }
 import ./changes { differ_only_at, has_extra, layers_at, sets_marker }
 import ./layer { Item, Layer, Marker }
 import ./layer_id { LayerId }
 import ./path_map { PathMap }
 import ./paths {
-  Name, PathError, has_bad_step, inner_text, stays_inside, step_out_counts, steps_out_of, walked,
+  Name, PathError, has_bad_step, stays_inside, step_out_counts, steps_out_of, walked,
 }
 import ./points {
   Point, deepest_point, escapes, form_after, has_point_under, inside_mount, is_busy, is_on_way,
   is_point, is_refused, last_form_stays, leads_on, leads_to_point, next_form, real_path,
   serving_stack,
 }
-import ./reverse { covers_aliases, covers_mounts, is_thorough, no_name_is_missed, reads }
 import ./rings {
-  aliases_run_out, dead_end_makes_no_ring, has_no_ring, is_dead_end, keeps_away, no_alias_no_ring,
-  overlaps, target_of,
+  aliases_run_out, dead_end_makes_no_ring, has_no_ring, is_dead_end, no_alias_no_ring, would_loop,
 }
 import ./stack { find, merge }
 import ./store { Entry, Kind }
 import ./trail { Trail }
 
-pub type Tree {
-  pub readonly points: PathMap<Point> = PathMap.new(),
-  // For each folder that has a point somewhere under it, the names in it that lead to one.
-  branches: Map<List<Name>, Set<Name>> = Map(),
-}
+pub type Tree { pub readonly points: PathMap<Point> = PathMap.new(), branches: Branches = Map() }
   // No aliases lead round in a ring, so every lookup ends.
   claim has_no_ring(@points.entries)
-  // The branches have each step on the way to a point, and no others.
-  claim every at, _ in @points.entries {
-    every size in 0..at.size { has_step(@branches, at[..size], at[size]) }
-  }
-  claim every folder, names in @branches {
-    not names.is_empty() and every name in names { is_on_way(@points.entries, folder, name) }
-  }
-
-spec fn has_step(branches: Map<List<Name>, Set<Name>>, folder: [Name], name: Name) -> Bool {
-  branches.get(folder) is some(names) and names.has(name)
-}
+  claim has_every_step(@branches, @points.entries)
+  claim has_no_stray_step(@branches, @points.entries)
 
 proof fn branch_has_point_under(tree: Tree, folder: [Name]) {
   claim tree.branches.has(folder) == has_point_under(tree.points.entries, folder)
@@ -307,116 +293,6 @@ pub fn Tree.list<E>(
   entries
 }
 
-// Returns every path that resolves to a stored item.
-pub fn Tree.names_of<E>(
-  self,
-  store: Str,
-  inner: [Name],
-  kind_of: fn(Str, Str) -> Kind? fails E,
-) -> List<List<Name>> fails E {
-  claim if succeeds {
-    every name in result { reads(@points.entries, name, store, inner, kind_of) }
-  }
-
-  claim every path: List<Name> {
-    if succeeds and reads(@points.entries, path, store, inner, kind_of) { result.has(path) }
-  }
-
-  @try_guesses(store, inner, kind_of)
-    .filter_map((guess, is_right) => if is_right { guess } else { none })
-}
-
-// Guesses at a stored item's names, and says whether each resolves to it. It works backward, from
-// the mounts that cover the item and then through aliases.
-fn Tree.try_guesses<E>(
-  self,
-  store: Str,
-  inner: [Name],
-  kind_of: fn(Str, Str) -> Kind? fails E,
-) -> Map<List<Name>, Bool> fails E {
-  claim if succeeds {
-    every guess, is_right in result {
-      is_right == reads(@points.entries, guess, store, inner, kind_of)
-    }
-  }
-
-  claim if succeeds { is_thorough(@points.entries, store, inner, result) }
-
-  claim every path: List<Name> {
-    if succeeds and reads(@points.entries, path, store, inner, kind_of) { result.has(path) }
-  } by {
-    no_name_is_missed(@points.entries, path, store, inner, kind_of, result, @points.entries.size)
-  }
-
-  var guesses = @mounted_names(store, inner), tried = Map<List<Name>, Bool>()
-  spec var guessed = guesses
-  while guesses.pop() is some(guess) {
-    invariant covers_mounts(@points.entries, store, inner, guessed)
-    invariant every name, is_right in tried {
-      if is_right { covers_aliases(@points.entries, name, guessed) }
-    }
-
-    invariant every path in guessed { tried.has(path) or guesses.has(path) }
-
-    if tried.has(guess) { continue }
-
-    // An alias shows no more than its target does, so a wrong guess has no aliases worth trying.
-    is_right = @shows(guess, store, inner, kind_of)
-    if is_right {
-      more = @aliased_names(guess)
-      spec guessed = guessed + more
-      guesses.append(more)
-    }
-
-    tried[guess] = is_right
-  }
-
-  tried
-}
-
-fn Tree.shows<E>(
-  self,
-  path: [Name],
-  store: Str,
-  inner: [Name],
-  kind_of: fn(Str, Str) -> Kind? fails E,
-) -> Bool fails E {
-  claim if succeeds {
-    result == reads(@points.entries, path, store, inner, kind_of)
-  }
-
-  @locate(path).item(kind_of) is some(item)
-    and item.store == store
-    and item.path == inner_text(inner)
-}
-
-// Where each layer would show a stored item, if nothing were in the way.
-fn Tree.mounted_names(self, store: Str, inner: [Name]) -> List<List<Name>> {
-  claim covers_mounts(@points.entries, store, inner, result)
-
-  var names = List<List<Name>>()
-  for at, point in @points.entries {
-    :mount(stack) = point else continue
-    for layer in stack {
-      if layer.store == store and inner.strip_prefix(layer.root) is some(rest) {
-        names.push(at + rest)
-      }
-    }
-  }
-
-  names
-}
-
-// Where each alias would show a path, if nothing were in the way.
-fn Tree.aliased_names(self, path: [Name]) -> List<List<Name>> {
-  claim covers_aliases(@points.entries, path, result)
-
-  @points.entries.filter_map((at, point) => {
-    :alias(target) = point else return none
-    at + try path.strip_prefix(target)
-  })
-}
-
 // Returns a layer's mount point, and its level in the stack there.
 pub fn Tree.find_layer(self, id: LayerId) -> (List<Name>, Size)? {
   claim if result is some((at, level)) {
@@ -483,98 +359,12 @@ pub fn Tree.stack_at(self, at: [Name]) -> edit List<Layer> {
 pub fn Tree.add_alias(edit self, at: [Name], target: [Name]) -> Bool {
   proved require not @points.entries.has(at)
 
-  if @would_loop(at, target) { return false }
+  if would_loop(@points, @branches, at, target) { return false }
   @add_point(at, :alias(target))
   true
 }
 
 pub fn Tree.is_alias(self, at: [Name]) -> Bool { @points.get(at) is some(:alias(_)) }
-
-// Whether a new alias would close a ring in which each one's target overlaps the next one's path.
-// That covers a lookup that never ends, and a folder inside itself, whose items would have endless
-// names. It gives no credit to a mount that breaks the ring, since that may be unmounted.
-fn Tree.would_loop(self, at: [Name], target: [Name]) -> Bool {
-  claim result or any reached: Set<List<Name>> { is_dead_end(@points.entries, at, target, reached) }
-
-  var waiting: List<List<Name>> = [target], seen = Set<List<Name>>()
-  while waiting.pop() is some(path) {
-    invariant waiting.has(target) or keeps_away(@points.entries, target, at, seen)
-    invariant every alias in seen {
-      target_of(@points.entries, alias) is some(next)
-        and (waiting.has(next) or keeps_away(@points.entries, next, at, seen))
-    }
-
-    if path.starts_with(at) or at.starts_with(path) { return true }
-    spec seen_before = seen
-    spec waiting_before = waiting
-    others = @overlapping(path)
-    for done, other in others {
-      invariant every alias in seen_before { seen.has(alias) }
-      invariant every next in waiting_before { waiting.has(next) }
-      invariant every alias in seen {
-        seen_before.has(alias)
-          or (target_of(@points.entries, alias) is some(next) and waiting.has(next))
-      }
-
-      invariant every alias in others[..done] {
-        target_of(@points.entries, alias) is none or seen.has(alias)
-      }
-
-      if @points.get(other) is some(:alias(next)) and seen.add(other) { waiting.push(next) }
-    }
-
-    prove keeps_away(@points.entries, path, at, seen)
-  }
-
-  prove is_dead_end(@points.entries, at, target, seen)
-  false
-}
-
-// Returns the folders on the way to a path that are shallow enough to be points, the path itself,
-// and the branches and points under it.
-fn Tree.overlapping(self, path: [Name]) -> List<List<Name>> {
-  claim every at, _ in @points.entries {
-    if overlaps(path, at) { result.has(at) }
-  }
-
-  var found = List.filled_by(min(path.size, @points.depth + 1), size => copy path[..size])
-  var waiting: List<List<Name>> = [path]
-  prove every at, _ in @points.entries {
-    if overlaps(path, at) {
-      if at.size < path.size { found[at.size] == at } else { waiting[0].is_prefix_of(at) }
-    }
-  }
-
-  while waiting.pop() is some(folder) {
-    invariant every at, _ in @points.entries {
-      if overlaps(path, at) {
-        found.has(at) or any above in waiting { above.is_prefix_of(at) }
-      }
-    }
-
-    spec waiting_before = waiting
-    if @branches.get(folder) is some(names) {
-      for name in names {
-        invariant every above in waiting_before { waiting.has(above) }
-        invariant every done in names { _rest.has(done) or waiting.has(folder + [done]) }
-
-        waiting.push(folder + [name])
-      }
-    }
-
-    prove every at, _ in @points.entries {
-      if folder.is_prefix_of(at) and folder.size < at.size {
-        has_step(@branches, at[..folder.size], at[folder.size])
-          and waiting.has(folder + [at[folder.size]])
-          and (folder + [at[folder.size]]).is_prefix_of(at)
-      }
-    }
-
-    found.push(folder)
-  }
-
-  found
-}
 
 fn Tree.add_point(edit self, at: [Name], take point: Point) {
   proved require not @points.entries.has(at)
@@ -597,13 +387,8 @@ fn Tree.add_point(edit self, at: [Name], take point: Point) {
 
   for size, name in at {
     invariant every step in 0..size { has_step(@branches, at[..step], at[step]) }
-    invariant every other, _ in old @points.entries {
-      every step in 0..other.size { has_step(@branches, other[..step], other[step]) }
-    }
-
-    invariant every folder, names in @branches {
-      not names.is_empty() and every next in names { is_on_way(@points.entries, folder, next) }
-    }
+    invariant has_every_step(@branches, old @points.entries)
+    invariant has_no_stray_step(@branches, @points.entries)
 
     spec before = @branches
     @branches.get_or_insert(at[..size], Set()).add(name)
@@ -622,10 +407,7 @@ pub fn Tree.remove_point(edit self, at: [Name]) {
   @points.remove(at)
   proof no_alias_no_ring(old @points.entries, @points.entries)
   for size, name in reverse at {
-    invariant every other, _ in @points.entries {
-      every step in 0..other.size { has_step(@branches, other[..step], other[step]) }
-    }
-
+    invariant has_every_step(@branches, @points.entries)
     invariant every folder, names in @branches {
       not names.is_empty() and every next in names {
         is_on_way(@points.entries, folder, next)
