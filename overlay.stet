@@ -13,11 +13,12 @@ import ./src/changes {
 }
 import ./src/layer { Layer, Marker }
 import ./src/layer_id { make_id }
+import ./src/parsing { parse }
 import ./src/path_map { PathMap }
 import ./src/paths { Name, inner_text, parse_downward, parse_inner, virtual_text, walked }
 import ./src/plan { keeps_to_write_layer }
 import ./src/planning { has_nothing_to_lose }
-import ./src/points { Points, is_busy, is_refused, serving_stack }
+import ./src/points { Points, inside_mount, is_busy, is_refused, leads_to_point, serving_stack }
 import ./src/read_back { is_written, write_is_exposed }
 import ./src/reverse { reads }
 import ./src/store { meets_file, reports_folders }
@@ -72,6 +73,33 @@ spec fn Table.is_busy(self, path: Str) -> Bool {
   any names: List<Name> {
     names == walked(path.parts('/')) and is_busy(@points(), names)
   }
+}
+
+// Whether the text of a path leads to a place, once its "." and ".." and its aliases are followed.
+spec fn Table.leads_to(self, path: Str, place: Place) -> Bool {
+  any names: List<Name> {
+    names == walked(path.parts('/'))
+      and identical(place.stack, serving_stack(@points(), names))
+      and place.inside == inside_mount(@points(), names)
+      and place.ways.is_empty() != leads_to_point(@points(), names)
+  }
+}
+
+// Returns where the text of a path leads.
+fn Table.place_of(self, path: Str) -> Place fails PathError {
+  claim fails == @refuses(path)
+  claim if succeeds { @leads_to(path, result) }
+
+  // No other place fits.
+  claim every other: Place {
+    if succeeds and @leads_to(path, other) {
+      identical(other.stack, result.stack)
+        and other.inside == result.inside
+        and other.ways.is_empty() == result.ways.is_empty()
+    }
+  }
+
+  @tree.locate(parse(@tree, path))
 }
 
 // Shows a store at a virtual path, or just the part of it that's under root. The new layer goes on
@@ -211,7 +239,7 @@ pub fn Table.hide(edit self, layer: LayerId, path: Str) fails PathError | TableE
     }
   }
 
-  if not @tree.set_marker(layer, @tree.parse(path), true) { fail TableError.layer_not_there(path) }
+  if not @tree.set_marker(layer, parse(@tree, path), true) { fail TableError.layer_not_there(path) }
 }
 
 // Removes the layer's marker on exactly this path, if it has one.
@@ -224,7 +252,9 @@ pub fn Table.unhide(edit self, layer: LayerId, path: Str) fails PathError | Tabl
     }
   }
 
-  if not @tree.set_marker(layer, @tree.parse(path), false) { fail TableError.layer_not_there(path) }
+  if not @tree.set_marker(layer, parse(@tree, path), false) {
+    fail TableError.layer_not_there(path)
+  }
 }
 
 // Returns a layer's hidden markers as mount takes them, sorted by bytes, or none if it's gone.
@@ -260,23 +290,20 @@ pub fn Table.resolve<E>(self, path: Str, kind_of: fn(Str, Str) -> Kind? fails E)
   // Whatever kind_of does, the item is under the root of a layer of the mount that serves the path.
   claim if succeeds and result is some(item) {
     any place: Place {
-      @tree.leads_to(path, place)
-        and any layer in place.stack { layer.provides(item, place.inside) }
+      @leads_to(path, place) and any layer in place.stack { layer.provides(item, place.inside) }
     }
   }
 
   // It's the item that shows there, and none if none does.
   claim every item: Item {
     if succeeds {
-      (result == item)
-        == any place: Place { @tree.leads_to(path, place) and place.shows(item, kind_of) }
+      (result == item) == any place: Place { @leads_to(path, place) and place.shows(item, kind_of) }
     }
   }
 
   // An item that nothing is in the way of is always found.
   claim every item: Item {
-    if succeeds
-        and (any place: Place { @tree.leads_to(path, place) and place.exposes(item, kind_of) }) {
+    if succeeds and (any place: Place { @leads_to(path, place) and place.exposes(item, kind_of) }) {
       result == item
     }
   }
@@ -293,7 +320,7 @@ pub fn Table.resolve<E>(self, path: Str, kind_of: fn(Str, Str) -> Kind? fails E)
     }
   }
 
-  @tree.place_of(path).item(kind_of)
+  @place_of(path).item(kind_of)
 }
 
 // Returns where to write a file, or create a folder, so that the path then resolves to it. That's
@@ -314,7 +341,7 @@ pub fn Table.resolve_write<E>(
   // highest unless it's in place, and no file is put on the way to a deeper mount.
   claim if succeeds {
     any place: Place {
-      @tree.leads_to(path, place)
+      @leads_to(path, place)
         and (any layer in place.stack { receives(layer, result, place.inside) })
         and (in_place or is_in_write_layer(place.stack, place.inside, result))
         and (kind == :folder or place.ways.is_empty())
@@ -324,7 +351,7 @@ pub fn Table.resolve_write<E>(
   // Whatever kind_of does, editing in place what shows from a writable layer makes no second copy.
   claim if succeeds and in_place {
     any place: Place {
-      @tree.leads_to(path, place)
+      @leads_to(path, place)
         and if is_editable(place.stack, place.inside, result.current) { result.is_current() }
     }
   }
@@ -332,32 +359,30 @@ pub fn Table.resolve_write<E>(
   // Any other write in place goes to the highest layer that has its folder and can take it.
   claim if succeeds and in_place {
     any place: Place {
-      @tree.leads_to(path, place)
+      @leads_to(path, place)
         and (is_editable(place.stack, place.inside, result.current)
           or follows_parent(place.stack, place.inside, result, kind, kind_of))
     }
   }
 
   claim if fails :not_mounted {
-    any place: Place { @tree.leads_to(path, place) and place.stack.is_empty() }
+    any place: Place { @leads_to(path, place) and place.stack.is_empty() }
   }
 
   claim if fails :read_only {
-    any place: Place { @tree.leads_to(path, place) and is_read_only(place.stack) }
+    any place: Place { @leads_to(path, place) and is_read_only(place.stack) }
   }
 
   // No higher layer conceals what's written.
   claim if succeeds {
     any place: Place {
-      @tree.leads_to(path, place)
-        and write_would_show(place.stack, place.inside, result, kind, kind_of)
+      @leads_to(path, place) and write_would_show(place.stack, place.inside, result, kind, kind_of)
     }
   }
 
   claim if succeeds and reports_folders(kind_of) {
     any place: Place {
-      @tree.leads_to(path, place)
-        and is_clear_above(place.stack, place.inside, result, kind, kind_of)
+      @leads_to(path, place) and is_clear_above(place.stack, place.inside, result, kind, kind_of)
     }
   }
 
@@ -373,7 +398,7 @@ pub fn Table.resolve_write<E>(
     }
   }
 
-  place = @tree.place_of(path)
+  place = @place_of(path)
   if kind == :file and not place.ways.is_empty() { fail WriteError.folder_in_way }
   writing.destination(place.stack, place.inside, kind, in_place, kind_of)
 }
@@ -398,7 +423,7 @@ pub proof fn write_is_read_back<E>(
   claim if table.resolve(path, after) returns found { found == item }
 
   prove every place: Place {
-    if table.tree.leads_to(path, place) { place.exposes(item, after) }
+    if table.leads_to(path, place) { place.exposes(item, after) }
   } by {
     write_is_exposed(place.stack, place.inside, target, inner, item, before, after)
   }
@@ -427,12 +452,11 @@ pub fn Table.plan_remove<E>(
   // Unless you ask for the whole tree, that layer has nothing inside the path to lose.
   claim if succeeds and not whole_tree {
     any place: Place {
-      @tree.leads_to(path, place)
-        and has_nothing_to_lose(place.stack, place.inside, kind_of, entries_of)
+      @leads_to(path, place) and has_nothing_to_lose(place.stack, place.inside, kind_of, entries_of)
     }
   }
 
-  planning.removal(@tree, @tree.parse(path), whole_tree, kind_of, entries_of)
+  planning.removal(@tree, parse(@tree, path), whole_tree, kind_of, entries_of)
 }
 
 // Returns how to give a file or a whole tree a new path in the same mount. It makes any missing
@@ -458,7 +482,7 @@ pub fn Table.plan_rename<E>(
     }
   }
 
-  planning.renaming(@tree, @tree.parse(old_path), @tree.parse(new_path), kind_of, entries_of)
+  planning.renaming(@tree, parse(@tree, old_path), parse(@tree, new_path), kind_of, entries_of)
 }
 
 // Says what's at a virtual path. A path that leads to a mount or an alias is always a folder, even
@@ -468,12 +492,11 @@ pub fn Table.kind_at<E>(self, path: Str, kind_of: fn(Str, Str) -> Kind? fails E)
   claim (fails PathError) == @refuses(path)
   claim every kind: Kind {
     if succeeds {
-      (result == kind)
-        == any place: Place { @tree.leads_to(path, place) and place.is_a(kind, kind_of) }
+      (result == kind) == any place: Place { @leads_to(path, place) and place.is_a(kind, kind_of) }
     }
   }
 
-  @tree.place_of(path).kind(kind_of)
+  @place_of(path).kind(kind_of)
 }
 
 // Returns what's visible in a virtual folder, sorted by the bytes of its names, or none if the path
@@ -487,7 +510,7 @@ pub fn Table.list<E>(
 ) -> List<Entry>? fails PathError | E {
   claim (fails PathError) == @refuses(folder)
 
-  @tree.list(@tree.parse(folder), kind_of, entries_of)
+  @tree.list(parse(@tree, folder), kind_of, entries_of)
 }
 
 // Returns every virtual path that resolves to a stored item, in sorted order. An item that's

@@ -6,20 +6,16 @@ import ./changes { differ_only_at, has_extra, layers_at, sets_marker }
 import ./layer { Item, Layer, Marker }
 import ./layer_id { LayerId }
 import ./path_map { PathMap }
-import ./paths {
-  Name, PathError, has_bad_step, stays_inside, step_out_counts, steps_out_of, walked,
-}
+import ./paths { Name }
 import ./points {
-  Point, deepest_point, escapes, form_after, has_point_under, inside_mount, is_busy, is_on_way,
-  is_point, is_refused, last_form_stays, leads_on, leads_to_point, next_form, real_path,
-  serving_stack,
+  Point, deepest_point, form_after, has_point_under, inside_mount, is_busy, is_on_way, is_point,
+  last_form_stays, leads_on, leads_to_point, next_form, real_path, serving_stack,
 }
 import ./rings {
   aliases_run_out, dead_end_makes_no_ring, has_no_ring, is_dead_end, no_alias_no_ring, would_loop,
 }
 import ./stack { find, merge }
 import ./store { Entry, Kind }
-import ./trail { Trail }
 
 pub type Tree { pub readonly points: PathMap<Point> = PathMap.new(), branches: Branches = Map() }
   // No aliases lead round in a ring, so every lookup ends.
@@ -51,85 +47,6 @@ pub data Place {
 pub fn Place.is_busy(self) -> Bool { @is_point or not @ways.is_empty() }
 
 pub fn Tree.new() -> Tree { Tree {} }
-
-// Reads a path whose parent steps each have to stay inside the mount or alias that they start in.
-pub fn Tree.parse(self, path: Str) -> List<Name> fails PathError {
-  spec steps = path.parts('/')
-
-  claim never panics
-  claim terminates
-  claim fails == is_refused(@points.entries, path)
-  claim if fails :escapes(_) { escapes(@points.entries, path) }
-  claim if fails :bad_name(_) { has_bad_step(steps) }
-  claim if succeeds { result == walked(steps) }
-
-  // Once a path has entered a mount or an alias, it ends inside it.
-  claim every point: List<Name> {
-    every at in 0..=steps.size {
-      if succeeds and point == walked(steps[..at]) and is_point(@points.entries, point) {
-        point.is_prefix_of(result)
-      }
-    }
-  }
-
-  prove every at in 0..=steps.size {
-    steps_out_of(steps, walked(steps[..at])) or walked(steps[..at]).is_prefix_of(walked(steps))
-  } by {
-    stays_inside(steps, at)
-  }
-
-  var trail = Trail(self)
-  spec var done = 0
-  for part in path.split('/') {
-    invariant 0 <= done <= steps.size and _rest.remaining() == steps[done..]
-    invariant identical(trail.tree, self) and trail.names == walked(steps[..done])
-    invariant not has_bad_step(steps[..done])
-    invariant every folder: List<Name> {
-      if steps_out_of(steps[..done], folder) {
-        not folder.is_empty() and not is_point(@points.entries, folder)
-      }
-    }
-
-    prove part == steps[done]
-    proof if part == ".." { step_out_counts(steps, done) }
-    prove steps[..done + 1][..done] == steps[..done]
-    spec done += 1
-    if part == ".." {
-      if not trail.leave() { fail :escapes(path) }
-    } else if part != "" and part != "." {
-      trail.enter(Name.of(part) else fail :bad_name(path))
-    }
-  }
-
-  trail.into_names()
-}
-
-// Whether the text of a path leads to a place, once its "." and ".." and its aliases are followed.
-pub spec fn Tree.leads_to(self, path: Str, place: Place) -> Bool {
-  any names: List<Name> {
-    names == walked(path.parts('/'))
-      and identical(place.stack, serving_stack(@points.entries, names))
-      and place.inside == inside_mount(@points.entries, names)
-      and place.ways.is_empty() != leads_to_point(@points.entries, names)
-  }
-}
-
-// Returns where the text of a path leads.
-pub fn Tree.place_of(self, path: Str) -> Place fails PathError {
-  claim fails == is_refused(@points.entries, path)
-  claim if succeeds { @leads_to(path, result) }
-
-  // No other place fits.
-  claim every other: Place {
-    if succeeds and @leads_to(path, other) {
-      identical(other.stack, result.stack)
-        and other.inside == result.inside
-        and other.ways.is_empty() == result.ways.is_empty()
-    }
-  }
-
-  @locate(@parse(path))
-}
 
 pub fn Tree.locate(self, start: [Name]) -> Place {
   from self

@@ -1,10 +1,62 @@
-// Follows a path down and up the tree, and knows at each parent step whether it leaves a point.
-// Looking the whole folder up each time would make a path cost the square of its length. So only a
-// folder that's a point or leads to one is looked up, and only once.
+// Reads a virtual path, in which it's the mounts and aliases that say where a ".." is allowed.
 
-import ./paths { Name }
-import ./points { Points, is_busy, is_point, leads_on, off_the_way }
+import ./paths {
+  Name, PathError, has_bad_step, stays_inside, step_out_counts, steps_out_of, walked,
+}
+import ./points { Points, escapes, is_busy, is_point, is_refused, leads_on, off_the_way }
 import ./tree { Tree }
+
+// Reads a path whose parent steps each have to stay inside the mount or alias that they start in.
+pub fn parse(tree: Tree, path: Str) -> List<Name> fails PathError {
+  spec steps = path.parts('/')
+
+  claim never panics
+  claim terminates
+  claim fails == is_refused(tree.points.entries, path)
+  claim if fails :escapes(_) { escapes(tree.points.entries, path) }
+  claim if fails :bad_name(_) { has_bad_step(steps) }
+  claim if succeeds { result == walked(steps) }
+
+  // Once a path has entered a mount or an alias, it ends inside it.
+  claim every point: List<Name> {
+    every at in 0..=steps.size {
+      if succeeds and point == walked(steps[..at]) and is_point(tree.points.entries, point) {
+        point.is_prefix_of(result)
+      }
+    }
+  }
+
+  prove every at in 0..=steps.size {
+    steps_out_of(steps, walked(steps[..at])) or walked(steps[..at]).is_prefix_of(walked(steps))
+  } by {
+    stays_inside(steps, at)
+  }
+
+  var trail = Trail { tree }
+  spec var done = 0
+  for part in path.split('/') {
+    invariant 0 <= done <= steps.size and _rest.remaining() == steps[done..]
+    invariant identical(trail.tree, tree) and trail.names == walked(steps[..done])
+    invariant not has_bad_step(steps[..done])
+    invariant every folder: List<Name> {
+      if steps_out_of(steps[..done], folder) {
+        not folder.is_empty() and not is_point(tree.points.entries, folder)
+      }
+    }
+
+    prove part == steps[done]
+    proof if part == ".." { step_out_counts(steps, done) }
+    prove steps[..done + 1][..done] == steps[..done]
+    spec done += 1
+    if part == ".." {
+      if not trail.leave() { fail :escapes(path) }
+    } else if part != "" and part != "." {
+      trail.enter(Name.of(part) else fail :bad_name(path))
+    }
+  }
+
+  trail.into_names()
+}
 
 // What a parent step needs to know of a folder's place.
 data Junction { is_point: Bool, ways: List<read Set<Name>>, folder: ProofOnly<List<Name>> }
@@ -27,9 +79,12 @@ fn junction_at(tree: Tree, folder: [Name]) -> Junction {
   Junction { is_point: place.is_point, ways: place.ways, folder: proof_only(folder) }
 }
 
-pub type Trail {
-  pub readonly tree: read Tree,
-  pub readonly names: List<Name> = [],
+// Follows a path down and up the tree, and knows at each parent step whether it leaves a point.
+// Looking the whole folder up each time would make a path cost the square of its length. So only a
+// folder that's a point or leads to one is looked up, and only once.
+type Trail {
+  tree: read Tree,
+  names: List<Name> = [],
   // The folders that have been looked up, and where a name led from each, by their positions.
   junctions: List<Junction> = [],
   moves: Map<(Size, Name), Size> = Map(),
@@ -56,14 +111,12 @@ spec fn stands_for(points: Points, junctions: [Junction], at: Size?, folder: [Na
   }
 }
 
-pub fn Trail.new(tree: Tree) -> Trail { Trail { tree } }
+fn Trail.enter(edit self, take name: Name) { @names.push(name) }
 
-pub fn Trail.enter(edit self, take name: Name) { @names.push(name) }
-
-pub fn Trail.into_names(take self) -> List<Name> { @names }
+fn Trail.into_names(take self) -> List<Name> { @names }
 
 // Takes a parent step, unless that would leave a point or the top.
-pub fn Trail.leave(edit self) -> Bool {
+fn Trail.leave(edit self) -> Bool {
   claim identical(@tree, old @tree)
   claim result != ((old @names).is_empty() or is_point(@tree.points.entries, old @names))
   claim if result { @names == (old @names)[..(old @names).size - 1] }
