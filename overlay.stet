@@ -13,6 +13,7 @@ import ./src/changes {
 }
 import ./src/layer { Layer, Marker }
 import ./src/layer_id { make_id }
+import ./src/listing
 import ./src/parsing { parse }
 import ./src/path_map { PathMap }
 import ./src/paths { Name, inner_text, parse_downward, parse_inner, virtual_text, walked }
@@ -510,7 +511,7 @@ pub fn Table.list<E>(
 ) -> List<Entry>? fails PathError | E {
   claim (fails PathError) == @refuses(folder)
 
-  @tree.list(parse(@tree, folder), kind_of, entries_of)
+  listing.list(@tree, parse(@tree, folder), kind_of, entries_of)
 }
 
 // Returns every virtual path that resolves to a stored item, in sorted order. An item that's

@@ -21,6 +21,12 @@ pub fn PathMap.put(edit self, key: [Name], take value: V) {
 
 pub fn PathMap.get(self, key: [Name]) -> edit V? { @entries.get(key) }
 
+pub fn PathMap.has(self, key: [Name]) -> Bool {
+  claim result == @entries.has(key)
+
+  key.size <= @depth and @sizes.has(key.size) and @entries.has(key)
+}
+
 pub fn PathMap.remove(edit self, key: [Name]) -> ignorable V? { @entries.swap_remove(key) }
 
 // Returns how many names of the path make up the deepest key that it starts with.

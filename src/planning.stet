@@ -1,10 +1,11 @@
 // Works out how to remove or rename a path by changing only its mount's highest writable layer.
 
 import ./layer { Layer }
+import ./listing { merge }
 import ./paths { Name, is_name, virtual_text }
 import ./plan { Action, NewMarker, Plan, keeps_to_write_layer, make_plan }
 import ./points { inside_mount, is_busy, serving_stack }
-import ./stack { Version, any_conceals, find, is_write_level, merge, versions_of, write_level }
+import ./stack { Version, any_conceals, find, is_write_level, versions_of, write_level }
 import ./store { Entry, Kind, stored_way }
 import ./subtree { items_beneath }
 import ./tree { Place, Tree }
@@ -127,7 +128,7 @@ fn lists_anything<E>(
   entries_of: fn(Str, Str) -> List<Entry> fails E,
 ) -> Bool fails E {
   known = (stack[level].store, stack[level].inner_path(folder))
-  listed = merge(stack, folder, kind_of, (store, inner) => {
+  listed = merge(stack, folder, versions_of(stack, folder, kind_of), (store, inner) => {
     if (store, inner) == known { copy contents } else { entries_of(store, inner) }
   })
 

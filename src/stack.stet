@@ -3,7 +3,7 @@
 
 import ./layer { Item, Layer }
 import ./paths { Name }
-import ./store { Entry, Kind, reports_folders, walk_toward }
+import ./store { Kind, reports_folders, walk_toward }
 
 // Whether this is the level of the highest writable layer.
 pub spec fn is_write_level(stack: [Layer], level: Int) -> Bool {
@@ -237,28 +237,4 @@ pub fn versions_of<E>(
   }
 
   versions
-}
-
-// Returns the names that find would find in a folder. It asks each layer for one listing, and asks
-// nothing about each name.
-pub fn merge<E>(
-  stack: [Layer],
-  folder: [Name],
-  kind_of: fn(Str, Str) -> Kind? fails E,
-  entries_of: fn(Str, Str) -> List<Entry> fails E,
-) -> Map<Name, Kind> fails E {
-  var merged = Map<Name, Kind>()
-  for version in versions_of(stack, folder, kind_of) {
-    if version.kind == :file { break }
-    layer = stack[version.level]
-    for entry in entries_of(layer.store, layer.inner_path(folder)) {
-      // No path can reach a name such as "..", so it isn't part of the tree.
-      name = Name.of(entry.name) else continue
-      if merged.has(name) { continue }
-      path = folder + [name]
-      if not stack[..version.level].any(upper => upper.hides(path)) { merged[name] = entry.kind }
-    }
-  }
-
-  merged
 }

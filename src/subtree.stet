@@ -1,6 +1,7 @@
 // Walks all that shows under a path in a stack.
 
 import ./layer { Layer }
+import ./listing { merge_with_versions }
 import ./paths { Name }
 import ./stack { Version }
 import ./store { Entry }
@@ -40,28 +41,6 @@ fn children<E>(
   parent: Node,
   entries_of: fn(Str, Str) -> List<Entry> fails E,
 ) -> List<Node> fails E {
-  folder = top + parent.rest
-  var listed = Map<Name, List<Version>>()
-  for Version { level, kind } in parent.versions {
-    if kind == :file { break }
-    for entry in entries_of(stack[level].store, stack[level].inner_path(folder)) {
-      name = Name.of(entry.name) else continue
-      edit versions = listed.get_or_insert(name, [])
-
-      // A file conceals the copies beneath it, and a store may list a name twice.
-      if versions.last() is some(upper) and (upper.kind == :file or upper.level == level) {
-        continue
-      }
-
-      versions.push(Version { level, kind: entry.kind })
-    }
-  }
-
-  listed.keys().sorted().filter_map(name => {
-    // A marker on a folder above has already left its lower copies out of the parent's versions.
-    path = copy folder + [name]
-    lowest = stack.find_where(layer => layer.markers.entries.has(path)) else stack.size
-    versions = listed[name].filter(version => version.level <= lowest)
-    if versions.is_empty() { none } else { Node { rest: parent.rest + [name], versions } }
-  })
+  listed = merge_with_versions(stack, top + parent.rest, parent.versions, entries_of)
+  listed.keys().sorted().map(name => Node { rest: parent.rest + [name], versions: listed[name] })
 }

@@ -14,8 +14,8 @@ import ./points {
 import ./rings {
   aliases_run_out, dead_end_makes_no_ring, has_no_ring, is_dead_end, no_alias_no_ring, would_loop,
 }
-import ./stack { find, merge }
-import ./store { Entry, Kind }
+import ./stack { find }
+import ./store { Kind }
 
 pub type Tree { pub readonly points: PathMap<Point> = PathMap.new(), branches: Branches = Map() }
   // No aliases lead round in a ring, so every lookup ends.
@@ -181,33 +181,6 @@ pub fn Place.kind<E>(self, kind_of: fn(Str, Str) -> Kind? fails E) -> Kind? fail
   }
 
   if @ways.is_empty() { @item(kind_of)?.kind } else { :folder }
-}
-
-// Returns a folder's entries in order of name, or none if the path isn't a folder.
-pub fn Tree.list<E>(
-  self,
-  folder: [Name],
-  kind_of: fn(Str, Str) -> Kind? fails E,
-  entries_of: fn(Str, Str) -> List<Entry> fails E,
-) -> List<Entry>? fails E {
-  place = @locate(folder)
-  if place.kind(kind_of) != :folder { return none }
-
-  var kinds = merge(place.stack, place.inside, kind_of, entries_of)
-  for way in place.ways {
-    // A deeper point wins over what's stored under its name, even if it has nothing to show.
-    for name in way {
-      if @locate(folder + [name]).kind(kind_of) is some(kind) {
-        kinds[name] = kind
-      } else {
-        kinds.swap_remove(name)
-      }
-    }
-  }
-
-  var entries = kinds.map((name, kind) => Entry { name, kind })
-  entries.sort_with((a, b) => a.name < b.name)
-  entries
 }
 
 // Returns a layer's mount point, and its level in the stack there.
