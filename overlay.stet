@@ -17,13 +17,14 @@ import ./src/listing
 import ./src/parsing { parse }
 import ./src/path_map { PathMap }
 import ./src/paths { Name, inner_text, parse_downward, parse_inner, virtual_text, walked }
+import ./src/place { Place, locate }
 import ./src/plan { keeps_to_write_layer }
 import ./src/planning { has_nothing_to_lose }
 import ./src/points { Points, inside_mount, is_busy, is_refused, leads_to_point, serving_stack }
 import ./src/read_back { is_written, write_is_exposed }
 import ./src/reverse { reads }
 import ./src/store { meets_file, reports_folders }
-import ./src/tree { Place, Tree }
+import ./src/tree { Tree }
 import ./src/writing {
   follows_parent, is_clear_above, is_editable, is_in_write_layer, is_read_only, receives,
   write_would_show,
@@ -100,7 +101,7 @@ fn Table.place_of(self, path: Str) -> Place fails PathError {
     }
   }
 
-  @tree.locate(parse(@tree, path))
+  locate(@tree, parse(@tree, path))
 }
 
 // Shows a store at a virtual path, or just the part of it that's under root. The new layer goes on
@@ -240,7 +241,7 @@ pub fn Table.hide(edit self, layer: LayerId, path: Str) fails PathError | TableE
     }
   }
 
-  if not @tree.set_marker(layer, parse(@tree, path), true) { fail TableError.layer_not_there(path) }
+  if not @set_marker(layer, parse(@tree, path), true) { fail TableError.layer_not_there(path) }
 }
 
 // Removes the layer's marker on exactly this path, if it has one.
@@ -253,9 +254,20 @@ pub fn Table.unhide(edit self, layer: LayerId, path: Str) fails PathError | Tabl
     }
   }
 
-  if not @tree.set_marker(layer, parse(@tree, path), false) {
-    fail TableError.layer_not_there(path)
+  if not @set_marker(layer, parse(@tree, path), false) { fail TableError.layer_not_there(path) }
+}
+
+// Adds or removes a layer's marker on a path. Returns false if the layer doesn't serve that path.
+fn Table.set_marker(edit self, id: LayerId, path: [Name], is_hidden: Bool) -> Bool {
+  claim result or identical(self, old self)
+  claim if result {
+    sets_marker((old self).points(), @points(), id, path, is_hidden)
   }
+
+  Place { point, stack, inside, .. } = locate(@tree, path)
+  level = stack.find_where(layer => layer.id == id) else return false
+  @tree.set_marker(point, level, inside, is_hidden)
+  true
 }
 
 // Returns a layer's hidden markers as mount takes them, sorted by bytes, or none if it's gone.

@@ -53,18 +53,29 @@ pub spec fn sets_marker(
   inside = inside_mount(before, path)
   any at, _ in before {
     was = layers_at(before, at)
-    now = layers_at(after, at)
     at + inside == real_path(before, path)
       and differ_only_at(before, after, at)
-      and now.size == was.size
       and any level, layer in was {
-        layer.id == id
-          and (every other in 0..was.size { other == level or identical(now[other], was[other]) })
-          and identical(now[level], Layer { ..layer, markers: now[level].markers })
-          and every key: List<Name> {
-            now[level].markers.entries.has(key)
-              == if key == inside { is_hidden } else { layer.markers.entries.has(key) }
-          }
+        layer.id == id and marks_layer(was, layers_at(after, at), level, inside, is_hidden)
       }
   }
+}
+
+// Whether the only change to a stack is that the layer at a level now has a marker on a path, or
+// now has none.
+pub spec fn marks_layer(
+  was: [Layer],
+  now: [Layer],
+  level: Int,
+  path: [Name],
+  is_hidden: Bool,
+) -> Bool {
+  0 <= level < was.size
+    and now.size == was.size
+    and (every other in 0..was.size { other == level or identical(now[other], was[other]) })
+    and identical(now[level], Layer { ..was[level], markers: now[level].markers })
+    and every key: List<Name> {
+      now[level].markers.entries.has(key)
+        == if key == path { is_hidden } else { was[level].markers.entries.has(key) }
+    }
 }

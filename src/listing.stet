@@ -3,6 +3,7 @@
 
 import ./layer { Layer }
 import ./paths { Name }
+import ./place { locate }
 import ./stack { Version, versions_of }
 import ./store { Entry, Kind }
 import ./tree { Tree }
@@ -14,7 +15,7 @@ pub fn list<E>(
   kind_of: fn(Str, Str) -> Kind? fails E,
   entries_of: fn(Str, Str) -> List<Entry> fails E,
 ) -> List<Entry>? fails E {
-  place = tree.locate(folder)
+  place = locate(tree, folder)
   if place.kind(kind_of) != :folder { return none }
 
   versions = versions_of(place.stack, place.inside, kind_of)
@@ -22,7 +23,7 @@ pub fn list<E>(
   for way in place.ways {
     // A deeper point wins over what's stored under its name, even if it has nothing to show.
     for name in way {
-      if tree.locate(folder + [name]).kind(kind_of) is some(kind) {
+      if locate(tree, folder + [name]).kind(kind_of) is some(kind) {
         kinds[name] = kind
       } else {
         kinds.swap_remove(name)

@@ -3,12 +3,13 @@
 import ./layer { Layer }
 import ./listing { merge }
 import ./paths { Name, is_name, virtual_text }
+import ./place { Place, locate }
 import ./plan { Action, NewMarker, Plan, keeps_to_write_layer, make_plan }
 import ./points { inside_mount, is_busy, serving_stack }
 import ./stack { Version, any_conceals, find, is_write_level, versions_of, write_level }
 import ./store { Entry, Kind, stored_way }
 import ./subtree { items_beneath }
-import ./tree { Place, Tree }
+import ./tree { Tree }
 import ./writing { is_way_blocked }
 
 // Why there's no plan. If several apply, the first is given.
@@ -79,7 +80,7 @@ pub fn removal<E>(
     }
   }
 
-  place = tree.locate(names)
+  place = locate(tree, names)
   if place.is_busy() { fail :busy }
   stack = place.stack
   path = place.inside
@@ -148,9 +149,9 @@ pub fn renaming<E>(
     keeps_to_write_layer(result, serving_stack(tree.points.entries, old_names))
   }
 
-  place = tree.locate(old_names)
+  place = locate(tree, old_names)
   if place.is_busy() { fail :busy }
-  new_place = tree.locate(new_names)
+  new_place = locate(tree, new_names)
   if new_place.is_busy() { fail :busy }
   stack = place.stack
   source = place.inside

@@ -4,6 +4,7 @@
 
 import ./layer { Item }
 import ./paths { Name, inner_text, joined_names_read_back }
+import ./place { locate }
 import ./points {
   Points, form_after, inside_mount, last_form_stays, leads_to_point, next_form, real_path,
   serving_stack,
@@ -112,7 +113,7 @@ fn resolves_to<E>(
     result == reads(tree.points.entries, path, store, inner, kind_of)
   }
 
-  tree.locate(path).item(kind_of) is some(item)
+  locate(tree, path).item(kind_of) is some(item)
     and item.store == store
     and item.path == inner_text(inner)
 }

@@ -1,187 +1,26 @@
-// The shape of the virtual tree: its mounts and aliases, together called points, and so which stack
-// serves each path.
+// The shape of the virtual tree, which is its mounts and aliases, together called points, and each
+// way to change it.
 
 import ./branches { Branches, has_every_step, has_no_stray_step, has_step }
-import ./changes { differ_only_at, has_extra, layers_at, sets_marker }
-import ./layer { Item, Layer, Marker }
+import ./changes { differ_only_at, has_extra, layers_at, marks_layer }
+import ./layer { Layer, Marker }
 import ./layer_id { LayerId }
 import ./path_map { PathMap }
 import ./paths { Name }
-import ./points {
-  Point, deepest_point, form_after, has_point_under, inside_mount, is_busy, is_on_way, is_point,
-  last_form_stays, leads_on, leads_to_point, next_form, real_path, serving_stack,
-}
-import ./rings {
-  aliases_run_out, dead_end_makes_no_ring, has_no_ring, is_dead_end, no_alias_no_ring, would_loop,
-}
-import ./stack { find }
-import ./store { Kind }
+import ./points { Point, is_on_way }
+import ./rings { dead_end_makes_no_ring, has_no_ring, is_dead_end, no_alias_no_ring, would_loop }
 
-pub type Tree { pub readonly points: PathMap<Point> = PathMap.new(), branches: Branches = Map() }
+pub type Tree {
+  pub readonly points: PathMap<Point> = PathMap.new(),
+  pub readonly branches: Branches = Map(),
+}
   // No aliases lead round in a ring, so every lookup ends.
   claim has_no_ring(@points.entries)
+  // The branches have each step on the way to a point, and no others.
   claim has_every_step(@branches, @points.entries)
   claim has_no_stray_step(@branches, @points.entries)
 
-proof fn branch_has_point_under(tree: Tree, folder: [Name]) {
-  claim tree.branches.has(folder) == has_point_under(tree.points.entries, folder)
-
-  prove every at, _ in tree.points.entries {
-    if folder.size < at.size { has_step(tree.branches, at[..folder.size], at[folder.size]) }
-  }
-}
-
-// Where a path leads once its aliases are followed. If no mount serves it, the stack is empty.
-pub data Place {
-  point: List<Name>,
-  stack: [Layer],
-  inside: List<Name>,
-  // Whether the path is itself a mount or an alias, in any of the forms that it took.
-  is_point: Bool,
-  // For each form that has a deeper point under it, the names in it that lead to one. If there are
-  // any, the path is a folder, whatever is stored there.
-  ways: List<read Set<Name>>,
-}
-
-// Whether the path is a point or leads to one, either as it's written or through aliases.
-pub fn Place.is_busy(self) -> Bool { @is_point or not @ways.is_empty() }
-
 pub fn Tree.new() -> Tree { Tree {} }
-
-pub fn Tree.locate(self, start: [Name]) -> Place {
-  from self
-  claim never panics
-  claim terminates
-
-  // Wherever the aliases lead, the mount that serves the path has no deeper point on the way.
-  claim result.stack.is_empty()
-    or (@points.entries.get(result.point) is some(:mount(stack)) and identical(stack, result.stack))
-  claim every size in 1..=result.inside.size {
-    not @points.entries.has(result.point + result.inside[..size])
-  }
-
-  // If the deepest point on a path is a mount, that serves it.
-  claim every size in 0..=start.size {
-    if @points.entries.get(start[..size]) is some(:mount(stack))
-        and (every deeper in size + 1..=start.size { not @points.entries.has(start[..deeper]) }) {
-      identical(stack, result.stack) and result.inside == start[size..]
-    }
-  }
-
-  // Each alias on the way is replaced by its target, until none is left.
-  claim result.point + result.inside == real_path(@points.entries, start)
-  claim next_form(@points.entries, result.point + result.inside) is none
-  claim identical(result.stack, serving_stack(@points.entries, start))
-  claim result.inside == inside_mount(@points.entries, start)
-
-  // It has ways just if a mount or an alias is somewhere under it, and they miss no name.
-  claim result.ways.is_empty() != leads_to_point(@points.entries, start)
-  claim every name: Name {
-    if leads_on(@points.entries, start, name) {
-      any way in result.ways { way.has(name) }
-    }
-  }
-
-  claim result.is_point == is_point(@points.entries, start)
-  claim result.is_busy() == is_busy(@points.entries, start)
-
-  var path = copy start, is_at_point = false, ways = List<read Set<Name>>()
-  for hop in 0..=@points.entries.size {
-    invariant if hop == 0 {
-      path == start
-    } else {
-      @points.deepest(start) is some(size) and @is_alias(start[..size])
-    }
-
-    invariant path == form_after(@points.entries, start, hop)
-    invariant is_at_point == any earlier in 0..hop {
-      @points.entries.has(form_after(@points.entries, start, earlier))
-    }
-
-    invariant ways.is_empty() != any earlier in 0..hop {
-      has_point_under(@points.entries, form_after(@points.entries, start, earlier))
-    }
-
-    invariant every earlier in 0..hop {
-      every name: Name {
-        if is_on_way(@points.entries, form_after(@points.entries, start, earlier), name) {
-          any way in ways { way.has(name) }
-        }
-      }
-    }
-
-    proof branch_has_point_under(self, path)
-    prove @points.deepest(path) == deepest_point(@points.entries, path)
-    proof if next_form(@points.entries, path) is none {
-      last_form_stays(@points.entries, start, hop, @points.entries.size)
-    }
-
-    if @branches.get(path) is some(names) { ways.push(names) }
-    size = @points.deepest(path)
-      else return Place { point: [], stack: [], inside: path, is_point: is_at_point, ways }
-
-    if size == path.size { is_at_point = true }
-    match @points.entries[path[..size]] {
-      :mount(stack) => {
-        inside = path.split_off(size)
-        return Place { point: path, stack, inside, is_point: is_at_point, ways }
-      }
-      :alias(target) => path = target + path[size..]
-    }
-
-    prove hop < @points.entries.size by { aliases_run_out(@points.entries, start) }
-  }
-
-  aliases_loop()
-}
-
-fn aliases_loop() -> never {
-  // No lookup gets here.
-  proved require false
-
-  panic("no lookup follows an alias twice, since would_loop refuses those")
-}
-
-// Whether the mount's layers show an item here, and no deeper point makes a folder of it.
-pub spec fn Place.shows<E>(self, item: Item, kind_of: fn(Str, Str) -> Kind? fails E) -> Bool {
-  stack.shows(@stack, @inside, item, kind_of) and (@ways.is_empty() or item.kind == :folder)
-}
-
-pub spec fn Place.exposes<E>(self, item: Item, kind_of: fn(Str, Str) -> Kind? fails E) -> Bool {
-  stack.is_exposed(@stack, @inside, item, kind_of) and (@ways.is_empty() or item.kind == :folder)
-}
-
-// Returns the stored item that shows at this place.
-pub fn Place.item<E>(self, kind_of: fn(Str, Str) -> Kind? fails E) -> Item? fails E {
-  claim if succeeds and result is some(item) {
-    any layer in @stack { layer.provides(item, @inside) }
-  }
-
-  claim every item: Item {
-    if succeeds { (result == item) == @shows(item, kind_of) }
-  }
-
-  claim every item: Item {
-    if succeeds and @exposes(item, kind_of) { result == item }
-  }
-
-  item = try find(@stack, @inside, kind_of)
-  if not @ways.is_empty() and item.kind == :file { none } else { item }
-}
-
-// Whether an item of this kind shows here, or it's a folder because a deeper point needs one.
-pub spec fn Place.is_a<E>(self, kind: Kind, kind_of: fn(Str, Str) -> Kind? fails E) -> Bool {
-  (kind == :folder and not @ways.is_empty())
-    or any item: Item { @shows(item, kind_of) and item.kind == kind }
-}
-
-pub fn Place.kind<E>(self, kind_of: fn(Str, Str) -> Kind? fails E) -> Kind? fails E {
-  claim every kind: Kind {
-    if succeeds { (result == kind) == @is_a(kind, kind_of) }
-  }
-
-  if @ways.is_empty() { @item(kind_of)?.kind } else { :folder }
-}
 
 // Returns a layer's mount point, and its level in the stack there.
 pub fn Tree.find_layer(self, id: LayerId) -> (List<Name>, Size)? {
@@ -214,19 +53,20 @@ pub fn Tree.add_layer(edit self, at: [Name], level: Size, take layer: Layer) {
   proof no_alias_no_ring(before, @points.entries)
 }
 
-// Adds or removes a layer's marker on a path. Returns false if the layer doesn't serve that path.
-pub fn Tree.set_marker(edit self, id: LayerId, path: [Name], is_hidden: Bool) -> Bool {
-  claim result or identical(self, old self)
-  claim if result {
-    sets_marker(old @points.entries, @points.entries, id, path, is_hidden)
-  }
+// Adds or removes the marker that a layer has on a path from its mount point.
+pub fn Tree.set_marker(edit self, at: [Name], level: Size, inside: [Name], is_hidden: Bool) {
+  claim differ_only_at(old @points.entries, @points.entries, at)
+  claim marks_layer(
+    layers_at(old @points.entries, at),
+    layers_at(@points.entries, at),
+    level,
+    inside,
+    is_hidden,
+  )
 
-  Place { point, stack, inside, .. } = @locate(path)
-  level = stack.find_where(layer => layer.id == id) else return false
-  edit markers = @stack_at(point)[level].markers
+  edit markers = @stack_at(at)[level].markers
   if is_hidden { markers.put(inside, Marker {}) } else { markers.remove(inside) }
   proof no_alias_no_ring(old @points.entries, @points.entries)
-  true
 }
 
 // A mount goes away with its last layer.
