@@ -11,6 +11,7 @@ pub module
 import ./src/changes {
   differ_only_at, has_extra, has_just_markers, ids_fit, layers_at, sets_marker,
 }
+import ./src/emptiness { has_nothing_to_lose }
 import ./src/layer { Layer, Marker }
 import ./src/layer_id { make_id }
 import ./src/listing
@@ -19,7 +20,7 @@ import ./src/path_map { PathMap }
 import ./src/paths { Name, inner_text, parse_downward, parse_inner, virtual_text, walked }
 import ./src/place { Place, locate }
 import ./src/plan { keeps_to_write_layer }
-import ./src/planning { has_nothing_to_lose }
+import ./src/planning
 import ./src/points { Points, inside_mount, is_busy, is_refused, leads_to_point, serving_stack }
 import ./src/read_back { is_written, write_is_exposed }
 import ./src/reverse { reads }

@@ -21,6 +21,11 @@ pub data Layer {
 
 pub data Marker {}
 
+// Whether two layers show the same part of the same store.
+pub fn Layer.has_same_source(self, other: Layer) -> Bool {
+  @store == other.store and @root == other.root
+}
+
 pub fn Layer.inner_path(self, path: [Name]) -> Text { inner_text(@root + path) }
 
 pub fn Layer.item(self, path: [Name], kind: Kind) -> Item {

@@ -83,6 +83,13 @@ pub fn merge_with_versions<E>(
   merged
 }
 
+// Whether any of the entries in a folder's copy gets past the markers of the layers above it.
+pub fn any_unmarked(uppers: [Layer], folder: [Name], entries: [Entry]) -> Bool {
+  entries.any(
+    entry => Name.of(entry.name) is some(name) and marker_level(uppers, folder, name) is none
+  )
+}
+
 // Visits each entry in each of a folder's copies, from the highest copy down.
 fn visit_entries<E>(
   stack: [Layer],

@@ -1,12 +1,12 @@
 // Works out how to remove or rename a path by changing only its mount's highest writable layer.
 
+import ./emptiness { contents_of, has_nothing_to_lose }
 import ./layer { Layer }
-import ./listing { merge }
-import ./paths { Name, is_name, virtual_text }
+import ./paths { Name, virtual_text }
 import ./place { Place, locate }
 import ./plan { Action, NewMarker, Plan, keeps_to_write_layer, make_plan }
 import ./points { inside_mount, is_busy, serving_stack }
-import ./stack { Version, any_conceals, find, is_write_level, versions_of, write_level }
+import ./stack { Version, any_conceals, find, versions_of, write_level }
 import ./store { Entry, Kind, stored_way }
 import ./subtree { items_beneath }
 import ./tree { Tree }
@@ -28,32 +28,6 @@ pub table PlanError | message: Str {
 
 PlanError is Shown {
   fn text(self) -> Text { @message }
-}
-
-// Whether the highest writable layer has no folder at a path, or one in which its store lists
-// nothing but ".", ".." and empty names.
-pub spec fn has_nothing_to_lose<E>(
-  stack: [Layer],
-  path: [Name],
-  kind_of: fn(Str, Str) -> Kind? fails E,
-  entries_of: fn(Str, Str) -> List<Entry> fails E,
-) -> Bool {
-  any level, layer in stack {
-    is_write_level(stack, level)
-      and if layer.holds(path, :folder, kind_of) { lists_only_dots(layer, path, entries_of) }
-  }
-}
-
-spec fn lists_only_dots<E>(
-  layer: Layer,
-  folder: [Name],
-  entries_of: fn(Str, Str) -> List<Entry> fails E,
-) -> Bool {
-  any inner: Text {
-    inner == (layer.root + folder).join("/")
-      and entries_of(layer.store, inner) returns entries
-      and every entry in entries { entry.name == "" or entry.name == "." or entry.name == ".." }
-  }
 }
 
 pub fn removal<E>(
@@ -84,56 +58,22 @@ pub fn removal<E>(
   if place.is_busy() { fail :busy }
   stack = place.stack
   path = place.inside
-  shown = versions_of(stack, path, kind_of).first() else fail :not_found
+  versions = versions_of(stack, path, kind_of)
+  shown = versions.first() else fail :not_found
   level = write_level(stack) else fail :read_only
-  var contents = List<Entry>()
-  if shown.kind == :folder and not is_whole_tree {
-    contents = contents_of(stack[level], path, kind_of, entries_of)
-    if contents.any(entry => not is_name(entry.name)) { fail :not_empty }
-    if lists_anything(stack, level, path, contents, kind_of, entries_of) { fail :not_empty }
+  must_be_empty = shown.kind == :folder and not is_whole_tree
+  contents = if must_be_empty {
+    contents_of(stack, level, path, versions, kind_of, entries_of)
+  } else {
+    none
   }
 
+  if contents is some(:unreachable_name | :listed_name) { fail :not_empty }
   if has_overlap(stack, level, path, path) { fail :overlap }
-
-  // If the folder has contents that aren't listed, a higher layer conceals them.
-  if not contents.is_empty() or is_pinned(stack, level, path, shown, kind_of) { fail :shadowed }
+  if contents == :concealed_name or is_pinned(stack, level, path, shown, kind_of) { fail :shadowed }
 
   actions: List<Action> = if shown.level == level { [:remove] } else { [] }
   make_plan(stack, level, path, path, actions, marker_for(place, level, kind_of))
-}
-
-// Returns all that a layer's copy of a folder holds, whether or not a path can reach it.
-fn contents_of<E>(
-  layer: Layer,
-  folder: [Name],
-  kind_of: fn(Str, Str) -> Kind? fails E,
-  entries_of: fn(Str, Str) -> List<Entry> fails E,
-) -> List<Entry> fails E {
-  claim if succeeds and result.is_empty() and layer.holds(folder, :folder, kind_of) {
-    lists_only_dots(layer, folder, entries_of)
-  }
-
-  if layer.kind_at(folder, kind_of) != :folder { return [] }
-  entries_of(layer.store, layer.inner_path(folder))
-    .filter(entry => entry.name is not ("" | "." | ".."))
-}
-
-// Whether a folder lists anything. It's given one layer's contents, so as not to ask for them
-// again.
-fn lists_anything<E>(
-  stack: [Layer],
-  level: Size,
-  folder: [Name],
-  contents: [Entry],
-  kind_of: fn(Str, Str) -> Kind? fails E,
-  entries_of: fn(Str, Str) -> List<Entry> fails E,
-) -> Bool fails E {
-  known = (stack[level].store, stack[level].inner_path(folder))
-  listed = merge(stack, folder, versions_of(stack, folder, kind_of), (store, inner) => {
-    if (store, inner) == known { copy contents } else { entries_of(store, inner) }
-  })
-
-  not listed.is_empty()
 }
 
 pub fn renaming<E>(

@@ -75,6 +75,22 @@ test "a name that a higher layer hides isn't deleted, even if only a listing kno
   ) fails :shadowed
 }
 
+test "a folder that a second layer also shows is listed once, and is seen through the higher" {
+  var (world, _) = new_game(["player:saves/a.sav"])
+  world.table.mount("/game", "patch", markers: ["saves/a.sav"])
+  world.table.mount("/game", "player")
+  var listings = 0
+  expect world.table.plan_remove(
+    "/game/saves",
+    (store, inner) => world.stores.kind_of(store, inner),
+    (store, inner) => {
+      listings += 1
+      world.stores.entries_of(store, inner)
+    },
+  ) fails :not_empty
+  expect listings == 1
+}
+
 test "a mount, an alias and the way to either are busy" {
   var (world, _) = game()
   world.table.mount("/game/art/deep/er", "saves")
