@@ -1,7 +1,7 @@
 import overlay { Table }
 import ./world { World }
 
-fn game() -> World {
+fn world_with_skin() -> World {
   var world = World(["base:art/hd/a", "base:secret", "base:skin/old", "extra:b"])
   world.table.mount("/", "base")
   world.table.mount("/art/hd/extra", "extra")
@@ -10,7 +10,7 @@ fn game() -> World {
 }
 
 test "an alias shows its target, with the mounts under it, in place of what was there" {
-  var world = game()
+  var world = world_with_skin()
   expect world.read("/skin/a") == "base:art/hd/a" and world.read("/skin/extra/b") == "extra:b"
   expect world.list("/skin") == "a extra/"
 
@@ -19,7 +19,7 @@ test "an alias shows its target, with the mounts under it, in place of what was 
 }
 
 test "aliases chain, and a deeper mount or alias wins over one" {
-  var world = game()
+  var world = world_with_skin()
   world.table.alias("/current", "/skin")
   world.table.mount("/skin/a", "extra")
   world.table.alias("/current/c", "/art/hd/a")
@@ -29,7 +29,7 @@ test "aliases chain, and a deeper mount or alias wins over one" {
 }
 
 test "an alias can't reveal what's hidden, and one with nothing to show isn't listed" {
-  var world = game()
+  var world = world_with_skin()
   world.table.alias("/peek", "/secret")
   expect world.list("/") == "art/ peek secret skin/"
   world.table.hide(world.table.mount("/", "patch"), each("/secret", "/peek"))
@@ -38,20 +38,20 @@ test "an alias can't reveal what's hidden, and one with nothing to show isn't li
 }
 
 test "a parent step can't leave an alias, or a mount that's reached through one" {
-  world = game()
+  world = world_with_skin()
   expect world.read("/skin/x/y/z/w/v/u/../../../../../../a") == "base:art/hd/a"
   expect world.read(each("/skin/../secret", "/skin/extra/../a")) fails :escapes(_)
 }
 
 test "an alias's own paths can't have parent steps" {
-  var world = game()
+  var world = world_with_skin()
   expect world.table.alias("/link", "/skin/../secret") fails :escapes("/skin/../secret")
   expect world.table.alias("/skin/../link", "/art") fails :escapes("/skin/../link")
   expect world.table.unalias("/art/../skin") fails :escapes("/art/../skin")
 }
 
 test "an alias has its path to itself" {
-  var world = game()
+  var world = world_with_skin()
   expect world.table.alias(each("/skin", "/art/hd/extra"), "/other") fails :occupied(_)
   expect world.table.mount("/skin", "extra") fails :occupied("/skin")
 }

@@ -1,20 +1,8 @@
 // Writes that ask to be in place.
 
-import overlay { Destination, Item, Kind, LayerId }
+import overlay { Destination, Item, Kind }
+import ./game { modded_game }
 import ./world { World }
-
-// Returns a player over a mod over a base at /game, and the ids of those two writable layers.
-fn modded_game() -> (World, LayerId, LayerId) {
-  var world = World([
-    "base:art/hero.png", "base:art/tree.png", "base:maps/one.map", "base:cfg.ini",
-    "mod:v2/art/hero.png", "mod:v2/mod.ini", "player:save.dat",
-  ])
-  world.table.mount("/game", "base")
-  mod = world.table.mount("/game", "mod", :writable, root: "v2")
-  player = world.table.mount("/game", "player", :writable)
-  world.table.alias("/skin", "/game/art")
-  (world, player, mod)
-}
 
 // Says where a write in place would go, without making it.
 fn goes_to(world: World, path: Str, kind: Kind = :file) -> Text {

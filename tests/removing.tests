@@ -1,9 +1,9 @@
 import overlay { Entry }
-import ./game { game, new_game }
+import ./game { new_game, played_game }
 import ./world { World }
 
 test "a file's writable copy is removed, and it's only hidden if a lower one would show" {
-  var (world, player) = game()
+  var (world, player) = played_game()
   expect world.plan_remove("/skin/hero.png").marker?.layer == player
   expect world.remove("/skin/hero.png") == "remove player:art/hero.png, hide /game/art/hero.png"
   expect world.list("/game/art") == "spider.png tree.png"
@@ -14,7 +14,7 @@ test "a file's writable copy is removed, and it's only hidden if a lower one wou
 }
 
 test "a folder that lists anything is only removed as a whole tree" {
-  var (world, _) = game()
+  var (world, _) = played_game()
   expect world.remove("/game/art") fails :not_empty
   expect world.remove("/game/art", whole_tree: true) == "remove player:art, hide /game/art"
   expect world.kind_at("/skin") is none
@@ -25,7 +25,7 @@ test "a folder that lists anything is only removed as a whole tree" {
 }
 
 test "a folder whose names have all been removed is empty" {
-  var (world, player) = game()
+  var (world, player) = played_game()
   for name in ["hero", "spider", "tree"] { _ = world.remove("/skin/{name}.png") }
   expect world.remove("/game/art") == "remove player:art, hide /game/art"
   expect world.table.markers(player)?.size == 4
@@ -92,7 +92,7 @@ test "a folder that a second layer also shows is listed once, and is seen throug
 }
 
 test "a mount, an alias and the way to either are busy" {
-  var (world, _) = game()
+  var (world, _) = played_game()
   world.table.mount("/game/art/deep/er", "saves")
   world.table.alias("/nowhere", "/missing")
   path = each("/", "/game", "/skin", "/nowhere", "/game/art", "/skin/deep", "/skin/deep/er")
@@ -100,7 +100,7 @@ test "a mount, an alias and the way to either are busy" {
 }
 
 test "a removal needs a good path, an item and a writable layer" {
-  var (world, player) = game()
+  var (world, player) = played_game()
   world.table.mount("/saves", "saves", :writable)
   expect world.remove("/game/../saves/x") fails :escapes(_)
   expect world.remove(each("/game/none", "/game/cfg.ini/x", "/other")) fails :not_found
@@ -110,7 +110,7 @@ test "a removal needs a good path, an item and a writable layer" {
 }
 
 test "a removal is shadowed by a higher copy, or a marker on what the writable layer holds" {
-  var (world, _) = game()
+  var (world, _) = played_game()
   patch = world.table.mount("/game", "patch")
   expect world.remove("/game/cfg.ini") fails :shadowed
   world.table.hide(patch, "/game/art/hero.png")
@@ -123,7 +123,7 @@ test "a removal is shadowed by a higher copy, or a marker on what the writable l
 }
 
 test "a removal is refused where another layer overlaps it in the same store" {
-  var (world, player) = game()
+  var (world, player) = played_game()
   world.table.mount("/game", "player", root: "art", beneath: player)
   expect world.remove("/game/art", whole_tree: true) fails :overlap
   expect world.remove("/game/cfg.tmp") == "remove player:cfg.tmp"

@@ -1,16 +1,16 @@
 import overlay { Entry, Table }
-import ./game { game }
+import ./game { played_game }
 import ./world { World }
 
 test "a writable file is moved, and a lower one is copied and hidden" {
-  var (world, _) = game()
+  var (world, _) = played_game()
   expect world.rename("/game/cfg.tmp", "/game/cfg.ini") == "move player:cfg.tmp player:cfg.ini"
   expect world.rename("/skin/tree.png", "/skin/hero.png")
     == "copy base:art/tree.png player:art/hero.png, hide /game/art/tree.png"
 }
 
 test "renaming to the same place is an empty plan, once a layer is writable" {
-  var (world, player) = game()
+  var (world, player) = played_game()
   world.table.mount("/game", "patch")
   expect world.rename("/skin/tree.png", "/game/art/tree.png") == ""
   expect world.rename("/game/cfg.ini", "game/./cfg.ini") == ""
@@ -19,7 +19,7 @@ test "renaming to the same place is an empty plan, once a layer is writable" {
 }
 
 fn game_with_old_art() -> (World, List<Text>) {
-  var (world, player) = game()
+  var (world, player) = played_game()
   _ = world.remove("/game/art/spider.png")
   expect world.plan_rename("/game/art", "/game/old/art").marker?.layer == player
   expect world.rename("/game/art", "/game/old/art").split_text(", ") == [
@@ -64,7 +64,7 @@ test "saved markers keep a renamed tree gone in a new table" {
 }
 
 test "each refusal has its own reason" {
-  var (world, _) = game()
+  var (world, _) = played_game()
   world.table.mount("/saves", "saves", :writable)
   expect world.remove("/skin") fails :busy
   expect world.rename("/skin", "/game/../saves/x") fails :escapes(_)
@@ -79,7 +79,7 @@ test "each refusal has its own reason" {
 }
 
 test "a rename is shadowed by a higher marker on what it moves, or on where anything arrives" {
-  var (world, _) = game()
+  var (world, _) = played_game()
   world.table.hide(world.table.mount("/game", "patch"), "/game/pics/tree.png")
   expect world.rename("/game/art", "/game/pics") fails :shadowed
   expect world.rename("/game/cfg.ini", "/game/x") fails :shadowed
@@ -90,7 +90,7 @@ test "a rename is shadowed by a higher marker on what it moves, or on where anyt
 }
 
 test "a higher marker doesn't stop a rename if it only conceals what stays behind" {
-  var (world, _) = game()
+  var (world, _) = played_game()
   patch = world.table.mount("/game", "patch")
   for path in ["/game/art/tree.png", "/game/pics/tree.png"] { world.table.hide(patch, path) }
   _ = world.rename("/game/art", "/game/pics")
