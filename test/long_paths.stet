@@ -37,12 +37,6 @@ fn write_beneath_same_store() -> Bool {
   table.resolve_write("{long_path()}/x", kind_of).path == "{long_path()}/x"[1..]
 }
 
-fn step_back_through_chain() -> Bool {
-  var table = Table()
-  for link in 0..1_000 { table.alias("/{link}", "/{link + 1}") }
-  table.resolve("/0" + "/a".repeat(6_000) + "/..".repeat(3_000), kind_of) is none
-}
-
 // The new path is in a step for each of its missing parents, and for each file that's copied.
 fn rename_tree_to_long_path() -> Bool {
   var table = Table()
@@ -165,7 +159,6 @@ fn main() -> u8 {
     passes("a read beside a long marker", () => read_beside_long_marker()),
     passes("an alias with a long target", () => alias_long_target()),
     passes("a long write beneath the same store", () => write_beneath_same_store()),
-    passes("parent steps through a chain of aliases", () => step_back_through_chain()),
     passes("a tree that's renamed to a long path", () => rename_tree_to_long_path()),
   ]
 

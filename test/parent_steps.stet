@@ -113,9 +113,16 @@ fn comes_back(start: Start, shape: Shape, steps: Steps) -> Bool {
   table.resolve_write("{folder}{detour}/a", kind_of) == table.resolve_write("{folder}/a", kind_of)
 }
 
+fn step_back_through_chain() -> Bool {
+  var table = Table()
+  for link in 0..1_000 { table.alias("/{link}", "/{link + 1}") }
+  table.resolve("/0" + "/a".repeat(6_000) + "/..".repeat(3_000), kind_of) is none
+}
+
 fn main() -> u8 {
   detour = "/game/{long_name()}{"/x/..".repeat(400_000)}/.."
   var results = Call.all.map(call => passes("{call}", () => answers(detour, call)))
+  results.push(passes("through a chain of aliases", () => step_back_through_chain()))
   for start in Start.all {
     for shape in Shape.all {
       for steps in Steps.all {

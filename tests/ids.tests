@@ -2,7 +2,7 @@
 
 import overlay { LayerId, Table }
 import ./game { new_game }
-import ./random_tables { Trial }
+import ./trial { Trial }
 import ./world { World }
 
 // Tries each call that takes an id, where the mount at a path could have that layer.

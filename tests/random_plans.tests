@@ -3,8 +3,8 @@
 import overlay { Location, Plan, PlanError }
 import ./model { Model, Sheet, is_within }
 import ./plan_model { Request, refusal, stored, writable_sheet }
-import ./random_tables { Trial, paths_to_depth }
 import ./stores { Stores, holds }
+import ./trial { Trial, paths_to_depth }
 import ./world { World }
 
 test "plans for any table agree with the model" (seed: u64) {
