@@ -3,6 +3,7 @@
 // limits.
 
 import overlay { Entry, Kind, LayerId, Location, PlanError, Table }
+import ./calls { Arguments, Call }
 import ./limits { passes }
 
 fn long_path() -> Text { "/a".repeat(100_000) }
@@ -67,22 +68,6 @@ type Shape =
   | deeper_layer_above
   | deeper_layer_below
 
-type Call =
-  | read
-  | write_file
-  | write_folder
-  | write_in_place
-  | kind
-  | list
-  | reverse
-  | hide
-  | alias
-  | mount
-  | remove
-  | rename_from
-  | rename_to
-  | markers
-
 fn table_of(shape: Shape) -> (Table, LayerId) {
   var table = Table()
   user =
@@ -113,44 +98,30 @@ fn table_of(shape: Shape) -> (Table, LayerId) {
 // Whether a call on a long path gives the answer that it should when nothing is stored there.
 fn answers(shape: Shape, call: Call) -> Bool {
   var (table, user) = table_of(shape)
-  path = "{long_path()}/x"
-  match call {
-    :read => table.resolve(path, kind_of) is none
-    :write_file => table.resolve_write(path, kind_of, :file).path.ends_with(path[1..])
-    :write_folder => table.resolve_write(path, kind_of, :folder).path.ends_with(path[1..])
-    :write_in_place => table.resolve_write(path, kind_of, in_place: true).path.ends_with(path[1..])
-    :kind => table.kind_at(path, kind_of) is none
-    :list => table.list(path, kind_of, (_, _) => []) is none
-    :reverse => table.names_of("disk", path, kind_of).is_empty()
-    :hide => {
-      table.hide(user, path)
-      table.resolve_write(path, kind_of).current is none
-    }
-    :alias => {
-      table.alias("/new", path)
-      table.resolve("/new", kind_of) is none
-    }
-    :mount => {
-      table.mount("/new", "disk", :writable, root: path)
-      table.resolve_write("/new", kind_of).path == path[1..]
-    }
-    :remove => {
-      _ = table.plan_remove(path, kind_of, (_, _) => []) catch PlanError.not_found { return true }
-      false
-    }
-    :rename_from => {
-      _ = table.plan_rename(path, "/x", kind_of, (_, _) => []) catch PlanError.not_found {
-        return true
-      }
+  inner = "{long_path()}/x"[1..]
+  var path = "/{inner}", arguments = Arguments { store: "disk", other_path: "/x", layer: user }
+  if call == :rename_to {
+    // This one needs something to rename, in a mount where no other layer is in the way.
+    table.mount("/new", "other", :writable)
+    path = "/new/{inner}"
+    arguments.other_path = "/new/readme.txt"
+  }
 
-      false
-    }
-    :rename_to => {
-      table.mount("/new", "other", :writable)
-      plan = table.plan_rename("/new/readme.txt", "/new{path}", kind_of, (_, _) => [])
-      plan.step_count() == 100_001
-    }
-    :markers => table.markers(table.mount("/", "other", markers: [path])) == [path[1..]]
+  answer = call.make(edit table, path, arguments, kind_of, (_, _) => []) catch PlanError.not_found {
+    return call is :remove | :remove_tree | :rename_from
+  }
+
+  match answer {
+    :item(item) => item is none
+    :kind(kind) => kind is none
+    :entries(entries) => entries is none
+    :names(names) => names.is_empty()
+    :destination(target) => target.path.ends_with(inner)
+    :plan(plan) => call == :rename_to and plan.step_count() == 100_001
+    :layer(_) if call == :root => table.resolve_write("/new", kind_of).path == inner
+    :layer(layer) => table.markers(layer) == [copy inner]
+    :done if call == :alias_target => table.resolve("/new", kind_of) is none
+    :done => table.resolve_write(path, kind_of).current is none
   }
 }
 
@@ -164,6 +135,8 @@ fn main() -> u8 {
 
   for shape in Shape.all {
     for call in Call.all {
+      // A mount's or an alias's own path does cost its square, and doesn't come from a guest.
+      if call is :mount_point | :alias_path { continue }
       results.push(passes("{shape}: {call}", () => answers(shape, call)))
     }
   }

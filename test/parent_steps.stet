@@ -1,7 +1,8 @@
 // A sandbox's guest can pass a path with any number of parent steps, so none of them may cost as
 // much as the path before it. Each job here takes under a second, and would otherwise take minutes.
 
-import overlay { Entry, Kind, Location, Table }
+import overlay { Entry, Kind, Location, Step, Table }
+import ./calls { Arguments, Call }
 import ./limits { passes }
 
 fn long_name() -> Text { "n".repeat(2_000_000) }
@@ -18,7 +19,18 @@ fn kind_of(store: Str, path: Str) -> Kind? {
 
 fn entries_of(_store: Str, _path: Str) -> List<Entry> { [Entry { name: "hero.png", kind: :file }] }
 
-type Call = read | kind | write | write_in_place | list | reverse | hide | remove | rename
+const calls_to_try: List<Call> = [
+  :read,
+  :kind,
+  :list,
+  :reverse,
+  :write_file,
+  :write_in_place,
+  :remove,
+  :rename_from,
+  :hide,
+  :unhide,
+]
 
 // Whether a call gives the right answer for the base's art, by way of a detour that ends in /game.
 fn answers(detour: Str, call: Call) -> Bool {
@@ -30,35 +42,29 @@ fn answers(detour: Str, call: Call) -> Bool {
   // A small map is searched without hashing, which would hide some of the cost.
   for n in 0..20 { table.mount("/game/dlc{n}", "dlc {n}") }
 
-  path = "{detour}/art/hero.png"
-  match call {
-    :read => {
-      table.resolve(path, kind_of) is some(item)
-        and (item.store, item.path) == ("base", "art/hero.png")
-    }
-    :kind => table.kind_at(path, kind_of) == :file
-    :write | :write_in_place => {
-      target = table.resolve_write(path, kind_of, in_place: call == :write_in_place)
-      (target.store, target.path) == ("player", "art/hero.png")
-    }
-    :list => table.list("{detour}/art", kind_of, entries_of) == entries_of("base", "art")
-    :reverse => table.names_of("base", "{detour}/../art/hero.png", kind_of).size == 2
-    :hide => {
-      table.hide(player, path)
-      was_hidden = table.markers(player) == ["art/hero.png"]
-      table.unhide(player, path)
-      was_hidden and table.markers(player) == []
-    }
-    :remove => {
-      plan = table.plan_remove(path, kind_of, entries_of)
-      plan.step_count() == 0 and plan.marker?.path == "/game/art/hero.png"
-    }
-    :rename => {
-      plan = table.plan_rename(path, "{detour}/h.png", kind_of, entries_of)
+  if call == :unhide { table.hide(player, "/game/art/hero.png") }
+  path = match call {
+    :list => "{detour}/art"
+    :reverse => "{detour}/../art/hero.png"
+    else => "{detour}/art/hero.png"
+  }
+
+  arguments = Arguments { store: "base", other_path: "{detour}/h.png", layer: player }
+  match call.make(edit table, path, arguments, kind_of, entries_of) {
+    :item(found) => found is some(item) and (item.store, item.path) == ("base", "art/hero.png")
+    :kind(kind) => kind == :file
+    :entries(entries) => entries == entries_of("base", "art")
+    :names(names) => names.size == 2
+    :destination(target) => (target.store, target.path) == ("player", "art/hero.png")
+    :plan(plan) => {
       source = Location { store: "base", path: "art/hero.png" }
-      plan.steps().list() == [:copy_file(source, Location { store: "player", path: "h.png" })]
-        and plan.marker?.path == "/game/art/hero.png"
+      copying = Step.copy_file(source, Location { store: "player", path: "h.png" })
+      steps: List<Step> = if call == :rename_from { [copying] } else { [] }
+      plan.steps().list() == steps and plan.marker?.path == "/game/art/hero.png"
     }
+    :done if call == :hide => table.markers(player) == ["art/hero.png"]
+    :done => table.markers(player) == []
+    :layer(_) => false
   }
 }
 
@@ -121,7 +127,7 @@ fn step_back_through_chain() -> Bool {
 
 fn main() -> u8 {
   detour = "/game/{long_name()}{"/x/..".repeat(400_000)}/.."
-  var results = Call.all.map(call => passes("{call}", () => answers(detour, call)))
+  var results = calls_to_try.map(call => passes("{call}", () => answers(detour, call)))
   results.push(passes("through a chain of aliases", () => step_back_through_chain()))
   for start in Start.all {
     for shape in Shape.all {

@@ -1,6 +1,7 @@
 // A name such as "C:" would take a store on Windows out of its folder.
 
 import overlay { PathError }
+import ../test/calls { Arguments, Call }
 import ./game { new_game }
 import ./model { is_unreachable }
 
@@ -35,46 +36,16 @@ test "a name with a drive keeps its folder from being empty" {
   expect world.remove("/game/saves", whole_tree: true) == "remove player:saves"
 }
 
-type Call =
-  | read
-  | write
-  | kind
-  | list
-  | reverse
-  | remove
-  | rename_from
-  | rename_to
-  | hide
-  | unhide
-  | mount_point
-  | root
-  | marker
-  | alias_path
-  | alias_target
-  | unalias
-
 fn is_bad_path(call: Call, path: Str) -> Bool {
   var (world, player) = new_game([])
-  {
-    match call {
-      :read => _ = world.read(path)
-      :write => _ = world.destination(path)
-      :kind => _ = world.kind_at(path)
-      :list => _ = world.list(path)
-      :reverse => _ = world.names_of("base", path)
-      :remove => _ = world.plan_remove(path)
-      :rename_from => _ = world.plan_rename(path, "/game/new")
-      :rename_to => _ = world.plan_rename("/game/art", path)
-      :hide => world.table.hide(player, path)
-      :unhide => world.table.unhide(player, path)
-      :mount_point => _ = world.table.mount(path, "base")
-      :root => _ = world.table.mount("/new", "base", root: path)
-      :marker => _ = world.table.mount("/new", "base", markers: [path])
-      :alias_path => world.table.alias(path, "/new")
-      :alias_target => world.table.alias("/new", path)
-      :unalias => _ = world.table.unalias(path)
-    }
-  } catch e {
+  other_path = if call == :rename_to { "/game/art" } else { "/game/new" }
+  _ = call.make(
+    edit world.table,
+    path,
+    Arguments { store: "base", other_path, layer: player },
+    (store, inner) => world.stores.kind_of(store, inner),
+    (store, inner) => world.stores.entries_of(store, inner),
+  ) catch e {
     return e is PathError(_)
   }
 

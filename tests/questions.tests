@@ -1,38 +1,43 @@
 // How the calls treat the functions that they're given. Each question may be a trip to a disk.
 
-import overlay { Entry, Kind, PlanError, Table, WriteError }
+import overlay { Entry, PlanError, Table, WriteError }
+import ../test/calls { Arguments, Call }
 import ./world { World }
 
-type Call = read | write | write_in_place | kind | list | reverse
+const lookups: List<Call> = [:read, :kind, :list, :reverse, :write_file, :write_in_place]
+const plans: List<Call> = [:remove, :remove_tree, :rename_from]
 
-// Makes a call about a path, and tells ask of each question. A reverse lookup is of store 0.
-fn make_call<E>(world: World, call: Call, path: Str, ask: fn(Text) fails E) {
-  match call {
-    :read => _ = world.table.resolve(path, (store, inner) => kind_of(world, store, inner, ask))
-    :write | :write_in_place => {
-      _ = world.table.resolve_write(
-        path,
-        (store, inner) => kind_of(world, store, inner, ask),
-        in_place: call == :write_in_place,
-      ) catch WriteError(_) {}
-    }
-    :kind => _ = world.table.kind_at(path, (store, inner) => kind_of(world, store, inner, ask))
-    :list => {
-      _ = world.table.list(
-        path,
-        (store, inner) => kind_of(world, store, inner, ask),
-        (store, inner) => world.stores.entries_of(store, inner),
-      )
-    }
-    :reverse =>
-      _ = world.table.names_of("0", path, (store, inner) => kind_of(world, store, inner, ask))
-  }
+data Offline { question: Text }
+
+// Makes a call about a path, and counts each question and each listing. One of them may be made to
+// fail. A reverse lookup is of store 0.
+fn count_questions(world: World, call: Call, path: Str, failing: Str? = none) -> Map<Text, Int> {
+  var table = copy world.table, asked = Map<Text, Int>(), listed = Map<Text, Int>()
+  _ = call.make(
+    edit table,
+    path,
+    Arguments { store: "0", other_path: beside(path), layer: none },
+    (store, inner) => {
+      note(edit asked, "{store}:{inner}", failing)
+      world.stores.kind_of(store, inner)
+    },
+    (store, inner) => {
+      note(edit listed, "list {store}:{inner}", failing)
+      world.stores.entries_of(store, inner)
+    },
+  ) catch WriteError(_) | PlanError(_) {}
+
+  for folder, count in listed { asked[folder] = count }
+  asked
 }
 
-fn kind_of<E>(world: World, store: Str, inner: Str, ask: fn(Text) fails E) -> Kind? fails E {
-  ask("{store}:{inner}")
-  world.stores.kind_of(store, inner)
+fn note(edit counts: Map<Text, Int>, question: Str, failing: Str?) {
+  if question == failing { fail Offline { question } }
+  counts.increment(question)
 }
+
+// The path that another is renamed to.
+fn beside(path: Str) -> Text { "{path.cut_last('/').0}/b/c" }
 
 type Depth = Int where 0 <= it <= 20
 
@@ -50,15 +55,9 @@ fn stack_of(lines: [Line]) -> World {
   world
 }
 
-fn count_questions(world: World, call: Call, path: Str) -> Map<Text, Int> {
-  var counts = Map<Text, Int>()
-  make_call(world, call, path, question => counts.increment(question))
-  counts
-}
-
 test "no call asks the same question more than a few times" (lines: [Line; 4], depth: Depth) {
   world = stack_of(lines)
-  for call in Call.all {
+  for call in lookups {
     // A write in place chooses a layer first, which may ask twice more: once for the parent
     // folder, and once for what's in the way above it.
     limit = if call == :write_in_place { 4 + 2 } else { 4 }
@@ -66,19 +65,15 @@ test "no call asks the same question more than a few times" (lines: [Line; 4], d
   }
 }
 
-data Offline { question: Text }
-
 // If a failure were taken for a missing item, what that item conceals would show.
 test "whichever question fails, the call fails in the same way" (lines: [Line; 4], depth: Depth) {
   var world = stack_of(lines)
   path = "/a".repeat(depth)
   world.table.mount("{path}/deeper", "0")
-  for call in Call.all {
+  for call in lookups {
     for asked in [path, "{path}/a"] {
       for failing, _ in count_questions(world, call, asked) {
-        expect make_call(world, call, asked, question => {
-          if question == failing { fail Offline { question } }
-        }) fails Offline { question: failing }
+        expect count_questions(world, call, asked, failing) fails Offline { question: failing }
       }
     }
   }
@@ -98,71 +93,16 @@ test "a listing fails if any layer's does" {
   ) fails Offline { question: failing }
 }
 
-type Change = remove | remove_tree | rename
-
-// Asks for a plan, and counts each question and each listing. One of them may be made to fail.
-fn make_plan(world: World, change: Change, path: Str, failing: Str? = none) -> List<(Text, Int)> {
-  var asked = Map<Text, Int>(), listed = Map<Text, Int>()
-  if change == :rename {
-    _ = world.table.plan_rename(
-      path,
-      "{path.cut_last('/').0}/b/c",
-      (store, inner) => kind_of(
-        world,
-        store,
-        inner,
-        question => note(edit asked, question, failing),
-      ),
-      (store, inner) => entries_of(
-        world,
-        store,
-        inner,
-        question => note(edit listed, question, failing),
-      ),
-    ) catch PlanError(_) {}
-  } else {
-    _ = world.table.plan_remove(
-      path,
-      (store, inner) => kind_of(
-        world,
-        store,
-        inner,
-        question => note(edit asked, question, failing),
-      ),
-      (store, inner) => entries_of(
-        world,
-        store,
-        inner,
-        question => note(edit listed, question, failing),
-      ),
-      whole_tree: change == :remove_tree,
-    ) catch PlanError(_) {}
-  }
-
-  asked.map((question, count) => (question, count)) + listed.map((folder, count) => (folder, count))
-}
-
-fn note(edit counts: Map<Text, Int>, question: Str, failing: Str?) {
-  if question == failing { fail Offline { question } }
-  counts.increment(question)
-}
-
-fn entries_of<E>(world: World, store: Str, inner: Str, ask: fn(Text) fails E) -> List<Entry>
-    fails E {
-  ask("list {store}:{inner}")
-  world.stores.entries_of(store, inner)
-}
-
 test "a plan asks each question a few times, and fails with any" (lines: [Line; 4], depth: Depth) {
   var world = stack_of(lines)
   path = "/a".repeat(depth)
 
   // These markers are looked at, but are in the way of nothing.
-  world.table.mount("/", "top", markers: ["{path}/z", "{path.cut_last('/').0}/b/c/z"])
-  for change in Change.all {
-    for (question, count) in make_plan(world, change, path) {
+  world.table.mount("/", "top", markers: ["{path}/z", "{beside(path)}/z"])
+  for call in plans {
+    for question, count in count_questions(world, call, path) {
       expect count <= if question.starts_with("list") { 1 } else { 6 }
-      expect make_plan(world, change, path, question) fails Offline { question }
+      expect count_questions(world, call, path, question) fails Offline { question }
     }
   }
 }
