@@ -401,7 +401,11 @@ pub fn Table.resolve_write<E>(
   }
 
   // It reports what the path reads as now, and never turns a file into a folder or the reverse.
-  claim if succeeds and @resolve(path, kind_of) returns found { result.current == found }
+  claim if succeeds and @resolve(path, kind_of) returns found { result.current == found } by {
+    prove if @resolve(path, kind_of) returns some(item) { result.current == item }
+    prove if @resolve(path, kind_of) returns none { result.current is none }
+  }
+
   claim if succeeds and result.current is some(item) { item.kind == kind }
   claim if succeeds and kind_of(result.store, result.path) returns some(stored) { stored == kind }
 
