@@ -1,9 +1,9 @@
 import file_details
+import overlay { Entry }
 import system { FakeDisk, FakeStdout }
+import ./stores { empty_folders }
 
 with Fs, Disk, FileInfo, FileControl = FakeDisk.new()
-
-fn empty_folders() -> Folders { Folders { top: io.Folder.open_or_create("stores") } }
 
 test "the demo reads, hides, writes, lists, reverses, renames and removes" {
   var stdout = FakeStdout.new()
@@ -128,71 +128,6 @@ test "a name with U+FFFD can't be read or written by its escapes, whether or not
   expect read(table, folders, path) fails io.Error { reason: :invalid, .. }
   expect write(table, folders, path, "mine") fails io.Error { reason: :invalid, .. }
   expect Fs.files == before
-}
-
-// Each thing that the stores can be asked to do with a file, or with the folder that it's in.
-type Use =
-  | kind
-  | list
-  | read
-  | save
-  | make_folder
-  | copy_from
-  | copy_to
-  | move_from
-  | move_to
-  | remove
-
-fn make_use(folders: Folders, use: Use, file: Location) {
-  folder = Location { ..file, path: file.path.cut_last('/').0 }
-  other = Location { store: "player", path: "other" }
-  var exact = Set<Text>()
-  match use {
-    :kind => _ = folders.kind_of(file.store, file.path)
-    :list => _ = folders.entries_of(folder.store, folder.path)
-    :read => _ = folders.read(file.store, file.path)
-    :save => folders.save(file.store, file.path, "new")
-    :make_folder =>
-      folders.take_step(:make_folder(Location { ..file, path: "{folder.path}/new" }), edit exact)
-    :copy_from => folders.take_step(:copy_file(file, other), edit exact)
-    :copy_to => folders.take_step(:copy_file(other, file), edit exact)
-    :move_from => folders.take_step(:move(file, other), edit exact)
-    :move_to => folders.take_step(:move(other, file), edit exact)
-    :remove => folders.take_step(:remove(file), edit exact)
-  }
-}
-
-test "every use of the stores takes a stored name's exact spelling, and no other, at any depth" {
-  Fs.ignores_case = true
-  (exact, spelling) = each(
-    ("Save", "save"),
-    ("é", "É"),
-    ("é", "e\u{301}"),
-    ("e\u{301}", "é"),
-    ("é", "\u{10FEC3}\u{10FEA9}"),
-    ("\u{FFFD}", "\u{10FEEF}\u{10FEBF}\u{10FEBD}"),
-    ("a\u{10FEFF}", "A\u{10FEFF}"),  // The byte 0xFF, which isn't UTF-8.
-  )
-  folders = empty_folders()
-  file = Location { store: "player", path: "{exact}/{exact}/{exact}" }
-  folders.save("player", "other", "other")
-  folders.save(file.store, file.path, "old")
-  before = (copy Fs.files, copy Fs.folders)
-
-  use = each(Use.all)
-  for depth in 0..if use is :list | :make_folder { 2 } else { 3 } {
-    path = List.filled_by(3, at => if at == depth { spelling } else { exact }).join("/")
-    expect make_use(folders, use, Location { ..file, path }) fails io.Error { reason: :invalid, .. }
-    expect (Fs.files, Fs.folders) == before
-  }
-
-  make_use(folders, use, file)
-}
-
-test "a disk that tells two spellings apart can have both" {
-  folders = empty_folders()
-  for name in ["a", "A"] { folders.save("player", name, name) }
-  for name in ["a", "A"] { expect folders.read("player", name) == name }
 }
 
 test "a new name can't be written in a spelling that the disk would list as another" {
