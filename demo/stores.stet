@@ -9,6 +9,18 @@ import system
 // or into a read-only store.
 pub data Folders { top: io.Folder }
 
+// Lends a call the two functions that a table asks its questions by. They're closures, so they can
+// be passed on but not stored.
+pub fn Folders.lend<T, E>(
+  self,
+  call: fn(
+    fn(Str, Str) -> Kind? fails io.Error,
+    fn(Str, Str) -> List<Entry> fails io.Error,
+  ) -> T fails E,
+) -> T fails E {
+  call((store, inner) => @kind_of(store, inner), (store, inner) => @entries_of(store, inner))
+}
+
 pub fn Folders.kind_of(self, store: Str, inner: Str) -> Kind? {
   stat = @top.stat(Visit(@top).exact_path(store, inner)) catch io.Error { reason: :link, .. } {
     return none
