@@ -104,3 +104,37 @@ test "a rename stops where it would copy one spelling onto another" {
   expect files.rename("/game/art", "/game/old") fails io.Error { reason: :invalid, .. }
   expect files.folders.read("user", "old/Hero.png") == "a wizard"
 }
+
+// The rest are limits that README.md lists.
+
+test "a link or a pipe can stop a rename halfway" {
+  var files = new_game()
+  files.folders.save("base", "art/icons/a.png", "an icon")
+  files.folders.save("player", "art/mine.png", "mine")
+  if each(true, false) {
+    file_details.make_symlink("mine.png", "stores/player/art/icons")
+  } else {
+    file_details.make_pipe("stores/player/art/icons", 0x180)
+  }
+
+  expect files.rename("/game/art", "/game/pics") fails io.Error { .. }
+  expect files.read("/game/pics/mine.png")?.text == "mine"
+  expect files.read("/game/art/hero.png")?.text == "a knight"
+}
+
+test "renaming a hard link onto its twin leaves the old path" {
+  var files = new_game()
+  files.write("/game/a.sav", "level 1")
+  file_details.make_hard_link("stores/player/a.sav", "stores/player/b.sav")
+  files.rename("/game/a.sav", "/game/b.sav")
+  expect files.read(each("/game/a.sav", "/game/b.sav"))?.text == "level 1"
+}
+
+test "a folder that's copied loses its mode" {
+  var files = new_game()
+  usual = file_details.metadata_in(files.folders.top, "base/art")?.mode
+  file_details.chmod("stores/base/art", 0x1c0)
+  expect file_details.metadata_in(files.folders.top, "base/art")?.mode != usual
+  files.rename("/game/art", "/game/pics")
+  expect file_details.metadata_in(files.folders.top, "player/pics")?.mode == usual
+}
