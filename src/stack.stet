@@ -152,6 +152,14 @@ fn any_file_on_way<E>(layers: [Layer], path: [Name], kind_of: fn(Str, Str) -> Ki
     any layer in layers { not layer.is_clear(path, kind_of) }
   }
 
+  claim every layer in layers {
+    every size in 0..path.size {
+      if succeeds and reports_folders(kind_of) and layer.holds(path[..size], :file, kind_of) {
+        result
+      }
+    }
+  }
+
   layers.any(layer => layer.has_file_on_way(path, kind_of))
 }
 
