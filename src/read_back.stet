@@ -28,6 +28,8 @@ pub spec fn is_written<E>(
   }
 }
 
+// All that's new in the stores is on the way to what was written, and a higher layer that's apart
+// from that sees none of it.
 proof fn stays_clear<E>(
   upper: Layer,
   path: [Name],
@@ -83,6 +85,7 @@ pub proof fn write_is_exposed<E>(
       upper.is_clear(path, after)
     }
   } by {
+    // This is why the write can't come to be concealed by its own folders.
     stays_clear(upper, path, target.store, inner, item.kind, before, after)
   }
 }
